@@ -1,0 +1,31 @@
+// What the tests of several modules share.
+import time { Date }
+import ./league { League, Season, Service, Thresholds }
+
+pub fn date(text: Str) -> Date { Date.parse(text) else panic("a test's date is valid") }
+
+pub fn years(count: Int) -> Service { Service { years: count } }
+
+// Major League Baseball's thresholds, with seasons of 183 days from April 1 to September 30, in
+// 2010 to 2025.
+pub fn majors() -> League {
+  League {
+    days_per_year: 172,
+    option_years: 3,
+    option_days: 20,
+    credits_short_options: true,
+    waiver_days: 7,
+    consent_days: 5,
+    rights: Thresholds {
+      arbitration: years(3),
+      free_agency: years(6),
+      refuse_outright: years(3),
+      refuse_demotion: years(5),
+      refuse_trade: years(10),
+      refuse_trade_with_club: years(5),
+    },
+    seasons: List.filled_by(16, i => {
+      Season { first: date("{2010 + i}-04-01"), last: date("{2010 + i}-09-30") }
+    }),
+  }
+}

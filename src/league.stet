@@ -1,0 +1,95 @@
+// What a league's statisticians supply: its thresholds and its calendar of seasons.
+import json { Json }
+import time { Date }
+
+// A date as a count of days, which is what the arithmetic uses.
+pub type Day = time.DayNumber
+
+pub type DaysInYear = Int where 1 <= it <= 366
+pub type Days = Int where it >= 1
+
+// An amount of service. No career can outlast the calendar's 9,999 years.
+pub data Service { years: time.Year, days: Size = 0 }
+
+// Service is written as baseball writes it: 2.045 is 2 years and 45 days.
+pub fn Service.notation(self) -> Text { "{@years}.{@days.zero_pad(3)}" }
+
+// Both dates are days of the season.
+pub data Season { first: Date, last: Date }
+  where first <= last, "a season can't end before it begins",
+    time.days_between(first, last) < 366, "a season can't be longer than a year"
+
+pub type Calendar = List<Season>
+  where it.size > 0, "needs at least one season",
+    every i in 1..it.size { it[i - 1].last.day_number() < it[i].first.day_number() },
+    "must be in order, and can't overlap"
+
+// The service that earns each right. A league leaves out a right that it doesn't have.
+pub data Thresholds {
+  arbitration: Service?,
+  free_agency: Service?,
+  refuse_outright: Service?,
+  refuse_demotion: Service?,
+  refuse_trade: Service?,
+  refuse_trade_with_club: Service = Service { years: 0 },  // the part that's with his present club
+}
+
+pub data League {
+  days_per_year: DaysInYear,  // the days that make a full year of service
+  option_years: Size,  // how many a player has in his career
+  option_days: DaysInYear,  // the days on option in one season that use an option year
+  credits_short_options: Bool = false,  // whether fewer days than that count as service
+  waiver_days: Days,  // how long cleared waivers last, counting the day that they clear
+  consent_days: Days,  // how long a consent lasts, counting the day that it's given
+  rights: Thresholds,
+  seasons: Calendar,
+} where rights.has_days_below(days_per_year), "a threshold's days must be fewer than days_per_year"
+
+League is Json
+
+fn Thresholds.has_days_below(self, limit: Int) -> Bool {
+  all = [
+    @arbitration,
+    @free_agency,
+    @refuse_outright,
+    @refuse_demotion,
+    @refuse_trade,
+    @refuse_trade_with_club,
+  ]
+
+  all.all(threshold => threshold is none or (threshold is some(service) and service.days < limit))
+}
+
+// A field that isn't known is an error, since a misspelled right would otherwise just vanish.
+pub fn League.from_json(text: Str) -> League { json.decode_strict<League>(text) }
+
+pub fn League.days_in(self, service: Service) -> Int {
+  service.years * @days_per_year + service.days
+}
+
+pub fn League.service_of(self, days: Size) -> Service {
+  claim result.days < @days_per_year and @days_in(result) == days
+
+  Service { years: days / @days_per_year, days: days % @days_per_year }
+}
+
+// The same dates in another year, or none if that's outside the years 0 to 9999.
+fn Season.years_later(self, years: Int) -> Season? {
+  first = try @first.plus_months(12 * years)
+  Season { first, last: try first.plus_days(time.days_between(@first, @last)) }
+}
+
+// Returns the season at this position. Past the end of the calendar it's an estimate, which opens
+// on the same date as the last listed season, and is as long.
+pub fn League.season_or_estimate(self, position: Size) -> Season? {
+  last = @seasons.size - 1
+  if position <= last { @seasons[position] } else { @seasons[last].years_later(position - last) }
+}
+
+// Whether days can be counted up to this date. They can't once a season that the calendar doesn't
+// list might be under way, since its service would be missed without a word.
+pub fn League.covers(self, date: Date) -> Bool {
+  if @seasons[0].years_later(-1) is some(before) and date <= before.last { return false }
+  if @season_or_estimate(@seasons.size) is some(after) and date >= after.first { return false }
+  true
+}

@@ -1,0 +1,46 @@
+import ./fixtures { date, majors }
+
+const one_season = `{"first": "2024-04-01", "last": "2024-09-30"}`
+
+fn league_json(rights: Str, seasons: Str) -> Text {
+  `{"days_per_year": 172, "option_years": 3, "option_days": 20, "waiver_days": 7, `
+    + "\"consent_days\": 5, \"rights\": \{{rights}}, \"seasons\": [{seasons}]}"
+}
+
+fn problem(rights: Str, seasons: Str) -> Text {
+  _ = League.from_json(league_json(rights, seasons)) catch e { return "{e}" }
+  "none"
+}
+
+test "a league is read, and may leave out rights" {
+  league = League.from_json(league_json(`"arbitration": {"years": 2, "days": 118}`, one_season))
+  expect league.rights.arbitration.map(service => league.days_in(service)) == 462
+  expect league.rights.free_agency is none
+}
+
+test "a league that makes no sense is refused" {
+  expect problem(`"free_agent": {"years": 6}`, one_season).contains("free_agent")
+  expect problem(`"arbitration": {"years": 2, "days": 172}`, one_season).contains("fewer than")
+  expect problem("", "").contains("at least one season")
+  expect problem("", "{one_season}, {one_season}").contains("can't overlap")
+  expect problem("", `{"first": "2024-04-01", "last": "2024-03-31"}`).contains("before it begins")
+  expect problem("", `{"first": "2024-04-01", "last": "2025-04-02"}`).contains("than a year")
+}
+
+expect majors().service_of(171).notation() == "0.171"
+expect majors().service_of(172).notation() == "1.000"
+expect majors().service_of(389).notation() == "2.045"
+
+test "seasons past the calendar repeat its last one, until the year 9999" {
+  expect majors().season_or_estimate(17)
+    == Season { first: date("2027-04-01"), last: date("2027-09-30") }
+  expect majors().season_or_estimate(7989) is not none
+  expect majors().season_or_estimate(7990) is none
+}
+
+test "the calendar covers the winters at each end, and no more" {
+  expect not majors().covers(date("2009-09-30"))
+  expect majors().covers(date("2009-10-01"))
+  expect majors().covers(date("2026-03-31"))
+  expect not majors().covers(date("2026-04-01"))
+}
