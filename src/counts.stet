@@ -1,0 +1,130 @@
+// A player's two counts, service time and option years, season by season. Nothing outside this
+// module can change them, except by counting days.
+import ./league { Day, DaysInYear, League }
+
+// The league's numbers that the counts depend on.
+pub data Limits {
+  days_per_year: DaysInYear,
+  option_years: Size,
+  option_days: DaysInYear,
+  credits_short_options: Bool,
+}
+
+// One season of a career.
+pub data Tally {
+  top_days: Size = 0,  // on the top-level roster or its injured list
+  option_days: Size = 0,
+  service: Size = 0,
+  used_option: Bool = false,
+}
+
+// Service that was earned a day at a time from `first` to `last`, or all at once if they're the
+// same day. It brought the career's service to `total`.
+data Credit { first: Day, last: Day, total: Int }
+
+pub type Counts {
+  pub readonly limits: Limits,
+  pub readonly finished: List<Tally> = [],
+  pub readonly current: Tally = Tally {},  // between seasons, this is the coming one
+  pub readonly finished_service: Size = 0,
+  finished_options: Size = 0,
+  credits: List<Credit> = [],
+}
+  // A season earns its top-level days, and never more than a full year.
+  claim @current.service == min(@current.top_days, @limits.days_per_year)
+  claim @current.used_option == (@current.option_days >= @limits.option_days)
+  claim every tally in @finished { is_settled(tally, @limits) }
+  claim @finished_service == @finished.sum(tally => tally.service)
+  // Each season uses one option year or none, and he never uses more than he has.
+  claim @finished_options == @finished.count(tally => tally.used_option)
+  claim @finished_options + (if @current.used_option { 1 } else { 0 }) <= @limits.option_years
+  // Nothing that was counted is taken back.
+  claim every method { @service() >= (old self).service() }
+  claim every method { @options_used() >= (old self).options_used() }
+  claim every method { @limits == old @limits }
+
+spec fn is_settled(tally: Tally, limits: Limits) -> Bool {
+  is_short = tally.option_days < limits.option_days
+  credited = if is_short and limits.credits_short_options { tally.option_days } else { 0 }
+  tally.used_option == not is_short
+    and tally.service == min(tally.top_days + credited, limits.days_per_year)
+}
+
+pub fn Counts.new(league: League) -> Counts {
+  Counts {
+    limits: Limits {
+      days_per_year: league.days_per_year,
+      option_years: league.option_years,
+      option_days: league.option_days,
+      credits_short_options: league.credits_short_options,
+    },
+  }
+}
+
+// His career's service, in days.
+pub fn Counts.service(self) -> Size { @finished_service + @current.service }
+
+pub fn Counts.options_used(self) -> Size {
+  @finished_options + (if @current.used_option { 1 } else { 0 })
+}
+
+pub fn Counts.options_left(self) -> Size { @limits.option_years - @options_used() }
+
+// An option year that's in use lasts for the whole season, even if it was his last.
+pub fn Counts.has_option(self) -> Bool { @current.used_option or @options_left() > 0 }
+
+// Counts the days from `first` to `last`, which are all in the current season, as spent at the top
+// level.
+pub fn Counts.add_top_days(edit self, first: Day, last: Day) {
+  require first <= last
+
+  claim @current.top_days == old @current.top_days + last - first + 1
+  claim @current.service == min(old @current.service + last - first + 1, @limits.days_per_year)
+  claim @current.option_days == old @current.option_days and @finished == old @finished
+
+  days = last - first + 1
+  earned = min(days, @limits.days_per_year - @current.service)
+  @current.top_days += days
+  @current.service += earned
+  if earned > 0 {
+    @credits.push(Credit { first, last: first + earned - 1, total: @service() })
+  }
+}
+
+pub fn Counts.add_option_days(edit self, days: Size) {
+  proved require @has_option()
+
+  claim @current.option_days == old @current.option_days + days
+  claim @has_option() and @service() == (old self).service() and @finished == old @finished
+
+  @current.option_days += days
+  @current.used_option = @current.option_days >= @limits.option_days
+}
+
+// Ends the current season on its last day. Only now is it known whether his time on option was too
+// short to use an option year, in which case the league may credit it as service.
+pub fn Counts.finish_season(edit self, last: Day) {
+  claim @finished.size == (old @finished).size + 1 and @current == Tally {}
+  claim @options_used() == (old self).options_used()
+
+  if @limits.credits_short_options and not @current.used_option {
+    earned = min(@current.option_days, @limits.days_per_year - @current.service)
+    @current.service += earned
+    if earned > 0 {
+      @credits.push(Credit { first: last, last, total: @finished_service + @current.service })
+    }
+  }
+
+  @finished_service += @current.service
+  if @current.used_option { @finished_options += 1 }
+  @finished.push(@current)
+  @current = Tally {}
+}
+
+// Returns the day whose service brought him to `days` in all, or none if he hasn't that many.
+pub fn Counts.reached_on(self, days: Int) -> Day? {
+  require days >= 1
+
+  credit = try @credits.first_where(each => each.total >= days)
+  max(credit.first, credit.last - (credit.total - days))
+}

@@ -1,0 +1,50 @@
+import ./fixtures { majors }
+
+test "a season earns at most a full year" {
+  var counts = Counts.new(majors())
+  counts.add_top_days(1, 100)
+  counts.add_top_days(101, 183)
+  expect counts.current == Tally { top_days: 183, service: 172 }
+  counts.finish_season(183)
+  counts.add_top_days(366, 370)
+  expect counts.service() == 177
+}
+
+test "the twentieth day on option uses the year, and later days use no more" {
+  var counts = Counts.new(majors())
+  counts.add_option_days(19)
+  expect counts.options_left() == 3
+  counts.add_option_days(1)
+  expect counts.options_left() == 2
+  counts.add_option_days(100)
+  counts.finish_season(183)
+  expect (counts.options_left(), counts.service()) == (2, 0)
+}
+
+test "the last option year lasts until its season ends" {
+  var counts = Counts.new(League { ..majors(), option_years: 1 })
+  counts.add_option_days(20)
+  expect counts.has_option()
+  counts.finish_season(183)
+  expect not counts.has_option()
+}
+
+test "a short option is credited on the last day, if the league does that" {
+  credits_short_options = each(false, true)
+  var counts = Counts.new(League { ..majors(), credits_short_options })
+  counts.add_top_days(1, 164)
+  counts.add_option_days(19)
+  expect counts.service() == 164
+  counts.finish_season(183)
+  expect counts.service() == if credits_short_options { 172 } else { 164 }
+  expect counts.reached_on(165) == if credits_short_options { 183 } else { none }
+  expect counts.options_left() == 3
+}
+
+test "each day of service has its date" {
+  var counts = Counts.new(majors())
+  counts.add_top_days(1, 10)
+  counts.add_top_days(15, 183)
+  expect [1, 10, 11, 172].map(days => counts.reached_on(days)) == [some(1), 10, 15, 176]
+  expect counts.reached_on(173) is none
+}
