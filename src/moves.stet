@@ -1,0 +1,37 @@
+// The entries of a league's record, and the reasons that one can be refused.
+import json { Json }
+import time { Date }
+
+// A player's or a club's name or id. Names are compared exactly.
+pub type Name = Text where not it.is_blank(), "can't be blank"
+
+// `names_club` says whether the move names the club that he would join.
+pub table Kind | names_club: Bool {
+  sign_major   | true
+  sign_minor   | true
+  promote      | false
+  injure       | false
+  activate     | false
+  release      | false
+}
+
+pub data Move { date: Date, player: Name, kind: Kind, club: Name? }
+  where club is not none or not kind.names_club, "this move needs the club that he would join",
+    club is none or kind.names_club, "this move takes no club"
+
+pub table Refusal  | message: Str {
+  outside_calendar | "the league's calendar doesn't reach that date"
+  out_of_order     | "a later move of his is already recorded"
+  unsigned         | "he isn't under contract"
+  already_signed   | "he is already under contract"
+  already_up       | "he is already at the top level"
+  injured          | "he is on the injured list"
+  not_injured      | "he isn't on the injured list"
+}
+
+pub Refusal is Shown {
+  fn text(self) -> Text { @message }
+}
+
+pub Kind is Json
+pub Refusal is Json

@@ -1,0 +1,117 @@
+// One player's career: where he is, how the days count for him, and which moves he allows.
+//
+// A move takes effect at the start of its day, so a day counts by where its last move left him.
+import time { Date }
+import ./counts { Counts }
+import ./league { Day, League, Season }
+import ./moves { Kind, Name, Refusal }
+
+pub type Level = unsigned | minors | top
+
+pub type Player {
+  pub readonly league: Frozen<League>,
+  pub readonly today: Day,          // the days before this one have been counted
+  pub readonly first_season: Size,  // where his first tally's season is in the calendar
+  pub readonly counts: Counts,
+  pub readonly level: Level = :unsigned,
+  pub readonly club: Name? = none,  // while he's unsigned, this is his last club
+  pub readonly is_injured: Bool = false,
+}
+  // His counts go by the league's numbers, and have one tally for each season of its calendar.
+  claim @counts.limits.days_per_year == @league.days_per_year
+  claim @counts.limits.option_years == @league.option_years
+  claim @counts.limits.option_days == @league.option_days
+  claim @counts.limits.credits_short_options == @league.credits_short_options
+  claim is_next_to_end(@league.seasons, @first_season + @counts.finished.size, @today)
+  claim every method { @counts.service() >= (old @counts).service() }
+
+// Whether the seasons before this position are just those that ended before today.
+spec fn is_next_to_end(seasons: [Season], position: Int, today: Int) -> Bool {
+  0 <= position <= seasons.size
+    and (position == 0 or seasons[position - 1].last.day_number() < today)
+    and (position == seasons.size or today <= seasons[position].last.day_number())
+}
+
+// A player with no record yet.
+pub fn Player.new(take league: Frozen<League>, date: Date) -> Player {
+  if not league.covers(date) { fail Refusal.outside_calendar }
+
+  today = date.day_number()
+  first_season =
+    league.seasons.find_where(season => today <= season.last.day_number()) else league.seasons.size
+  Player { counts: Counts.new(league), league, today, first_season }
+}
+
+// The position in the calendar of the season that's under way or comes next.
+pub fn Player.season_position(self) -> Size { @first_season + @counts.finished.size }
+
+// Counts the days up to the start of `date`.
+pub fn Player.advance_to(edit self, date: Date) {
+  claim if succeeds { @today == date.day_number() } else { identical(self, old self) }
+
+  day = date.day_number()
+  if not @league.covers(date) { fail Refusal.outside_calendar }
+  if day < @today { fail Refusal.out_of_order }
+
+  while @today < day { @advance_within_season(day) }
+}
+
+// Counts the days up to `day`, but stops once a season has ended.
+fn Player.advance_within_season(edit self, day: Day) {
+  proved require @today < day
+
+  claim old @today < @today <= day
+
+  season = @league.seasons.get(@season_position()) else {
+    @today = day
+    return
+  }
+
+  first = max(@today, season.first.day_number())
+  last = min(day - 1, season.last.day_number())
+  if first <= last and @level is :top { @counts.add_top_days(first, last) }
+  if last == season.last.day_number() { @counts.finish_season(last) }
+  @today = last + 1
+}
+
+// Says why this move can't be made today, or returns none if it can.
+pub fn Player.refusal(self, kind: Kind) -> Refusal? {
+  if @level is :unsigned {
+    return if kind is :sign_major | :sign_minor { none } else { :unsigned }
+  }
+
+  match kind {
+    :sign_major | :sign_minor => :already_signed
+    :promote => if @level is :top { :already_up } else { none }
+    :injure => if @is_injured { :injured } else { none }
+    :activate => if @is_injured { none } else { :not_injured }
+    :release => none
+  }
+}
+
+// Makes a move today. `club` is the one that he would join, for a move that names one.
+pub fn Player.make(edit self, kind: Kind, club: Name? = none) {
+  require kind.names_club == (club is not none)
+
+  claim fails == ((old self).refusal(kind) is not none)
+  claim if fails { identical(self, old self) }
+
+  // Only the passing of days changes his counts.
+  claim @counts == old @counts and @today == old @today
+
+  if @refusal(kind) is some(reason) { fail reason }
+
+  match kind {
+    :sign_major | :sign_minor => {
+      @club = club
+      @level = if kind is :sign_major { :top } else { :minors }
+    }
+    :promote => @level = :top
+    :injure => @is_injured = true
+    :activate => @is_injured = false
+    :release => {
+      @level = :unsigned
+      @is_injured = false
+    }
+  }
+}
