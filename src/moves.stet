@@ -6,13 +6,16 @@ import time { Date }
 pub type Name = Text where not it.is_blank(), "can't be blank"
 
 // `names_club` says whether the move names the club that he would join.
-pub table Kind | names_club: Bool {
-  sign_major   | true
-  sign_minor   | true
-  promote      | false
-  injure       | false
-  activate     | false
-  release      | false
+pub table Kind  | names_club: Bool {
+  sign_major    | true
+  sign_minor    | true
+  promote       | false
+  demote        | false  // on option if he has one, and otherwise outright
+  outright      | false  // to the minors for good, which uses no option year
+  clear_waivers | false
+  injure        | false
+  activate      | false
+  release       | false
 }
 
 pub data Move { date: Date, player: Name, kind: Kind, club: Name? }
@@ -25,6 +28,8 @@ pub table Refusal  | message: Str {
   unsigned         | "he isn't under contract"
   already_signed   | "he is already under contract"
   already_up       | "he is already at the top level"
+  already_down     | "he is already in the minors"
+  needs_waivers    | "he has to clear waivers first"
   injured          | "he is on the injured list"
   not_injured      | "he isn't on the injured list"
 }

@@ -6,7 +6,12 @@ import ./counts { Counts }
 import ./league { Day, League, Season }
 import ./moves { Kind, Name, Refusal }
 
-pub type Level = unsigned | minors | top
+pub type Level =
+  | unsigned
+  | minors    // on a minor league contract, or sent there outright
+  | optioned  // in the minors on option
+  | recalled  // his option ended with its season, and he's at the top level from opening day
+  | top
 
 pub type Player {
   pub readonly league: Frozen<League>,
@@ -16,6 +21,7 @@ pub type Player {
   pub readonly level: Level = :unsigned,
   pub readonly club: Name? = none,  // while he's unsigned, this is his last club
   pub readonly is_injured: Bool = false,
+  pub readonly cleared_waivers_on: Day? = none,
 }
   // His counts go by the league's numbers, and have one tally for each season of its calendar.
   claim @counts.limits.days_per_year == @league.days_per_year
@@ -23,6 +29,8 @@ pub type Player {
   claim @counts.limits.option_days == @league.option_days
   claim @counts.limits.credits_short_options == @league.credits_short_options
   claim is_next_to_end(@league.seasons, @first_season + @counts.finished.size, @today)
+  // Nobody is kept down on option without an option year to pay for it.
+  claim if @level is :optioned { @counts.has_option() }
   claim every method { @counts.service() >= (old @counts).service() }
 
 // Whether the seasons before this position are just those that ended before today.
@@ -69,9 +77,27 @@ fn Player.advance_within_season(edit self, day: Day) {
 
   first = max(@today, season.first.day_number())
   last = min(day - 1, season.last.day_number())
-  if first <= last and @level is :top { @counts.add_top_days(first, last) }
-  if last == season.last.day_number() { @counts.finish_season(last) }
+  if first <= last {
+    if @level is :recalled { @level = :top }
+    if @level is :top { @counts.add_top_days(first, last) }
+    if @level is :optioned { @counts.add_option_days(last - first + 1) }
+  }
+
+  if last == season.last.day_number() {
+    @counts.finish_season(last)
+    if @level is :optioned { @level = :recalled }
+  }
+
   @today = last + 1
+}
+
+pub fn Player.has_cleared_waivers(self) -> Bool {
+  @cleared_waivers_on is some(day) and @today - day < @league.waiver_days
+}
+
+fn Player.demotion_refusal(self, is_outright: Bool) -> Refusal? {
+  if @is_injured { return :injured }
+  if is_outright and not @has_cleared_waivers() { :needs_waivers } else { none }
 }
 
 // Says why this move can't be made today, or returns none if it can.
@@ -83,9 +109,19 @@ pub fn Player.refusal(self, kind: Kind) -> Refusal? {
   match kind {
     :sign_major | :sign_minor => :already_signed
     :promote => if @level is :top { :already_up } else { none }
+    :demote => if @level is :minors | :optioned {
+      :already_down
+    } else {
+      @demotion_refusal(is_outright: not @counts.has_option())
+    }
+    :outright => if @level is :minors {
+      :already_down
+    } else {
+      @demotion_refusal(is_outright: true)
+    }
     :injure => if @is_injured { :injured } else { none }
     :activate => if @is_injured { none } else { :not_injured }
-    :release => none
+    :clear_waivers | :release => none
   }
 }
 
@@ -107,11 +143,20 @@ pub fn Player.make(edit self, kind: Kind, club: Name? = none) {
       @level = if kind is :sign_major { :top } else { :minors }
     }
     :promote => @level = :top
+    :demote | :outright => {
+      @level = if kind is :demote and @counts.has_option() { :optioned } else { :minors }
+      @void_permissions()
+    }
+    :clear_waivers => @cleared_waivers_on = @today
     :injure => @is_injured = true
     :activate => @is_injured = false
     :release => {
       @level = :unsigned
       @is_injured = false
+      @void_permissions()
     }
   }
 }
+
+// Waivers are good for one demotion, by the club that asked for them.
+fn Player.void_permissions(edit self) { @cleared_waivers_on = none }

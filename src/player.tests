@@ -59,3 +59,74 @@ test "time only goes forward, and stays within the calendar" {
   expect signed("2009-09-30") fails Refusal.outside_calendar
   expect player.service_on("2026-03-31") == "16.000"
 }
+
+// He spends 2010 to 2012 on option.
+fn out_of_options() -> Player {
+  var player = signed("2010-03-01")
+  for year in 2010..=2012 { player.at("{year}-03-25", :demote) }
+  player.advance_to(date("2013-03-25"))
+  player
+}
+
+test "several trips down in a season add up, and use one option year" {
+  var player = signed("2010-04-01")
+  for month in 5..=8 {
+    player.at("2010-0{month}-01", :demote)
+    player.at("2010-0{month}-11", :promote)
+    expect player.counts.options_used() == if month == 5 { 0 } else { 1 }
+  }
+
+  expect player.service_on("2010-10-01") == "0.143"
+}
+
+test "an option ends with its season" {
+  var player = signed("2010-04-01")
+  player.at("2010-05-01", :demote)
+  player.advance_to(date("2011-04-01"))
+  expect player.level == :recalled and player.refusal(:promote) is none
+  expect player.service_on("2011-04-11") == "0.040"
+  expect player.level == :top and player.counts.options_used() == 1
+}
+
+test "in his last option year he still goes down freely" {
+  var player = signed("2010-04-01", league: League { ..majors(), option_years: 1 })
+  player.make(:demote)
+  player.at("2010-06-01", :promote)
+  player.at("2010-07-01", :demote)
+  expect player.level == :optioned and player.counts.options_left() == 0
+  expect player.at("2010-10-01", :demote) fails Refusal.needs_waivers
+}
+
+test "out of options, he goes down only through waivers, which are good once" {
+  var player = out_of_options()
+  expect player.make(:demote) fails Refusal.needs_waivers
+  player.make(:clear_waivers)
+  player.make(:demote)
+  expect player.level == :minors
+  player.make(:promote)
+  expect player.make(:demote) fails Refusal.needs_waivers
+}
+
+test "waivers lapse" {
+  var player = out_of_options()
+  player.make(:clear_waivers)
+  player.advance_to(date("2013-03-31"))
+  expect player.refusal(:demote) is none
+  expect player.at("2013-04-01", :demote) fails Refusal.needs_waivers
+}
+
+test "an outright needs waivers even with options left, and uses none of them" {
+  var player = signed("2010-04-01")
+  expect player.make(:outright) fails Refusal.needs_waivers
+  player.make(:clear_waivers)
+  player.make(:outright)
+  expect player.service_on("2012-01-01") == "0.000" and player.counts.options_left() == 3
+  expect player.make(each(Kind.demote, Kind.outright)) fails Refusal.already_down
+}
+
+test "an injured player can't be sent down" {
+  var player = signed("2010-04-01")
+  player.make(:injure)
+  player.make(:clear_waivers)
+  expect player.make(each(Kind.demote, Kind.outright)) fails Refusal.injured
+}
