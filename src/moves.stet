@@ -6,32 +6,38 @@ import time { Date }
 pub type Name = Text where not it.is_blank(), "can't be blank"
 
 // `names_club` says whether the move names the club that he would join.
-pub table Kind  | names_club: Bool {
-  sign_major    | true
-  sign_minor    | true
-  promote       | false
-  demote        | false  // on option if he has one, and otherwise outright
-  outright      | false  // to the minors for good, which uses no option year
-  clear_waivers | false
-  injure        | false
-  activate      | false
-  release       | false
+pub table Kind      | names_club: Bool {
+  sign_major        | true
+  sign_minor        | true
+  promote           | false
+  demote            | false  // on option if he has one, and otherwise outright
+  outright          | false  // to the minors for good, which uses no option year
+  clear_waivers     | false
+  consent_demotion  | false
+  injure            | false
+  activate          | false
+  release           | false
+  elect_free_agency | false
 }
 
 pub data Move { date: Date, player: Name, kind: Kind, club: Name? }
   where club is not none or not kind.names_club, "this move needs the club that he would join",
     club is none or kind.names_club, "this move takes no club"
 
-pub table Refusal  | message: Str {
-  outside_calendar | "the league's calendar doesn't reach that date"
-  out_of_order     | "a later move of his is already recorded"
-  unsigned         | "he isn't under contract"
-  already_signed   | "he is already under contract"
-  already_up       | "he is already at the top level"
-  already_down     | "he is already in the minors"
-  needs_waivers    | "he has to clear waivers first"
-  injured          | "he is on the injured list"
-  not_injured      | "he isn't on the injured list"
+pub table Refusal           | message: Str {
+  outside_calendar          | "the league's calendar doesn't reach that date"
+  out_of_order              | "a later move of his is already recorded"
+  unsigned                  | "he isn't under contract"
+  already_signed            | "he is already under contract"
+  already_up                | "he is already at the top level"
+  already_down              | "he is already in the minors"
+  needs_waivers             | "he has to clear waivers first"
+  needs_consent             | "he has to consent first"
+  needs_waivers_and_consent | "he has to clear waivers and consent first"
+  not_eligible              | "he hasn't earned free agency"
+  in_season                 | "a season is under way"
+  injured                   | "he is on the injured list"
+  not_injured               | "he isn't on the injured list"
 }
 
 pub Refusal is Shown {

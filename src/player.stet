@@ -3,8 +3,9 @@
 // A move takes effect at the start of its day, so a day counts by where its last move left him.
 import time { Date }
 import ./counts { Counts }
-import ./league { Day, League, Season }
+import ./league { Day, League, Season, Service }
 import ./moves { Kind, Name, Refusal }
+import ./rights { Right }
 
 pub type Level =
   | unsigned
@@ -22,6 +23,7 @@ pub type Player {
   pub readonly club: Name? = none,  // while he's unsigned, this is his last club
   pub readonly is_injured: Bool = false,
   pub readonly cleared_waivers_on: Day? = none,
+  pub readonly consented_to_demotion_on: Day? = none,
 }
   // His counts go by the league's numbers, and have one tally for each season of its calendar.
   claim @counts.limits.days_per_year == @league.days_per_year
@@ -32,12 +34,36 @@ pub type Player {
   // Nobody is kept down on option without an option year to pay for it.
   claim if @level is :optioned { @counts.has_option() }
   claim every method { @counts.service() >= (old @counts).service() }
+  claim every method { is_fair_demotion(old self, @level) }
 
 // Whether the seasons before this position are just those that ended before today.
 spec fn is_next_to_end(seasons: [Season], position: Int, today: Int) -> Bool {
   0 <= position <= seasons.size
     and (position == 0 or seasons[position - 1].last.day_number() < today)
     and (position == seasons.size or today <= seasons[position].last.day_number())
+}
+
+// What the record has to show for a player to end up at this level. It's written from the league's
+// own numbers, and shares nothing with `refusal`.
+spec fn is_fair_demotion(player: Player, level: Level) -> Bool {
+  league = player.league
+  was_on_roster = player.level is :top | :recalled | :optioned
+  is_sent_down = was_on_roster and level != player.level and level is :optioned | :minors
+  has_waivers = is_recent(player.cleared_waivers_on, player.today, league.waiver_days)
+  has_consent = is_recent(player.consented_to_demotion_on, player.today, league.consent_days)
+  service = player.counts.service()
+  may_refuse = meets(service, league.rights.refuse_demotion, league.days_per_year)
+    or (level is :minors and meets(service, league.rights.refuse_outright, league.days_per_year))
+
+  not is_sent_down or ((level is :optioned or has_waivers) and (has_consent or not may_refuse))
+}
+
+spec fn is_recent(day: Day?, today: Int, lasts: Int) -> Bool {
+  day is some(first) and today < first + lasts
+}
+
+spec fn meets(days: Int, threshold: Service?, days_per_year: Int) -> Bool {
+  threshold is some(service) and days >= service.years * days_per_year + service.days
 }
 
 // A player with no record yet.
@@ -61,7 +87,11 @@ pub fn Player.advance_to(edit self, date: Date) {
   if not @league.covers(date) { fail Refusal.outside_calendar }
   if day < @today { fail Refusal.out_of_order }
 
-  while @today < day { @advance_within_season(day) }
+  while @today < day {
+    invariant @level == old @level or @level is :recalled | :top
+
+    @advance_within_season(day)
+  }
 }
 
 // Counts the days up to `day`, but stops once a season has ended.
@@ -69,6 +99,7 @@ fn Player.advance_within_season(edit self, day: Day) {
   proved require @today < day
 
   claim old @today < @today <= day
+  claim @level == old @level or @level is :recalled | :top
 
   season = @league.seasons.get(@season_position()) else {
     @today = day
@@ -95,9 +126,39 @@ pub fn Player.has_cleared_waivers(self) -> Bool {
   @cleared_waivers_on is some(day) and @today - day < @league.waiver_days
 }
 
+pub fn Player.has_consented_to_demotion(self) -> Bool {
+  @consented_to_demotion_on is some(day) and @today - day < @league.consent_days
+}
+
+// The career service, in days, that earns him this right, or none if the league doesn't have it.
+pub fn Player.service_needed(self, right: Right) -> Int? {
+  @league.days_in(try right.threshold(@league))
+}
+
+pub fn Player.has_right(self, right: Right) -> Bool {
+  service = if right.waits_for_winter { @counts.finished_service } else { @counts.service() }
+  @service_needed(right) is some(needed) and service >= needed
+}
+
+fn Player.is_in_season(self) -> Bool {
+  @league.seasons.get(@season_position()) is some(season) and season.first.day_number() <= @today
+}
+
 fn Player.demotion_refusal(self, is_outright: Bool) -> Refusal? {
   if @is_injured { return :injured }
-  if is_outright and not @has_cleared_waivers() { :needs_waivers } else { none }
+
+  may_refuse = @has_right(:refuse_demotion) or (is_outright and @has_right(:refuse_outright))
+  missing_permission(
+    lacks_waivers: is_outright and not @has_cleared_waivers(),
+    lacks_consent: may_refuse and not @has_consented_to_demotion(),
+  )
+}
+
+table missing_permission(lacks_waivers: Bool, lacks_consent: Bool) -> Refusal? {
+  true  | true  => :needs_waivers_and_consent
+  true  | false => :needs_waivers
+  false | true  => :needs_consent
+  false | false => none
 }
 
 // Says why this move can't be made today, or returns none if it can.
@@ -121,7 +182,11 @@ pub fn Player.refusal(self, kind: Kind) -> Refusal? {
     }
     :injure => if @is_injured { :injured } else { none }
     :activate => if @is_injured { none } else { :not_injured }
-    :clear_waivers | :release => none
+    :elect_free_agency => {
+      if not @has_right(:free_agency) { return :not_eligible }
+      if @is_in_season() { :in_season } else { none }
+    }
+    :clear_waivers | :consent_demotion | :release => none
   }
 }
 
@@ -148,9 +213,10 @@ pub fn Player.make(edit self, kind: Kind, club: Name? = none) {
       @void_permissions()
     }
     :clear_waivers => @cleared_waivers_on = @today
+    :consent_demotion => @consented_to_demotion_on = @today
     :injure => @is_injured = true
     :activate => @is_injured = false
-    :release => {
+    :release | :elect_free_agency => {
       @level = :unsigned
       @is_injured = false
       @void_permissions()
@@ -158,5 +224,8 @@ pub fn Player.make(edit self, kind: Kind, club: Name? = none) {
   }
 }
 
-// Waivers are good for one demotion, by the club that asked for them.
-fn Player.void_permissions(edit self) { @cleared_waivers_on = none }
+// Waivers and consent are good for one demotion, by the club that obtained them.
+fn Player.void_permissions(edit self) {
+  @cleared_waivers_on = none
+  @consented_to_demotion_on = none
+}

@@ -130,3 +130,49 @@ test "an injured player can't be sent down" {
   player.make(:clear_waivers)
   expect player.make(each(Kind.demote, Kind.outright)) fails Refusal.injured
 }
+
+test "consent is needed from the day after he reaches five years, and is good once" {
+  var player = signed("2010-04-01")
+  player.advance_to(date("2014-09-19"))
+  expect player.refusal(:demote) is none
+  expect player.at("2014-09-20", :demote) fails Refusal.needs_consent
+  player.make(:consent_demotion)
+  player.make(:demote)
+  expect player.level == :optioned
+  player.make(:promote)
+  expect player.make(:demote) fails Refusal.needs_consent
+}
+
+test "consent lapses" {
+  var player = signed("2010-04-01")
+  player.at("2016-05-01", :consent_demotion)
+  player.advance_to(date("2016-05-05"))
+  expect player.refusal(:demote) is none
+  expect player.at("2016-05-06", :demote) fails Refusal.needs_consent
+}
+
+test "with three years he may refuse an outright, but not an option" {
+  var player = signed("2010-04-01")
+  expect player.at("2013-05-01", :outright) fails Refusal.needs_waivers_and_consent
+  expect player.refusal(:demote) is none
+  player.make(:clear_waivers)
+  expect player.make(:outright) fails Refusal.needs_consent
+  player.make(:consent_demotion)
+  player.make(:outright)
+  expect player.level == :minors
+}
+
+test "free agency waits for the end of the season" {
+  var player = signed("2010-04-01")
+  expect player.service_on("2015-09-30") == "6.000"
+  expect player.make(:elect_free_agency) fails Refusal.not_eligible
+  player.at("2015-10-01", :elect_free_agency)
+  player.at("2016-01-10", :sign_major, "Bats")
+  expect player.at("2016-04-01", :elect_free_agency) fails Refusal.in_season
+}
+
+test "one day short of six years means another season" {
+  var player = signed("2010-04-13")
+  expect player.service_on("2015-10-01") == "5.171"
+  expect player.has_right(:arbitration) and not player.has_right(:free_agency)
+}
