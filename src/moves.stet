@@ -14,6 +14,8 @@ pub table Kind      | names_club: Bool {
   outright          | false  // to the minors for good, which uses no option year
   clear_waivers     | false
   consent_demotion  | false
+  trade             | true  // a waiver claim is recorded as one too
+  consent_trade     | true
   injure            | false
   activate          | false
   release           | false
@@ -31,6 +33,7 @@ pub table Refusal           | message: Str {
   already_signed            | "he is already under contract"
   already_up                | "he is already at the top level"
   already_down              | "he is already in the minors"
+  same_club                 | "he is already with that club"
   needs_waivers             | "he has to clear waivers first"
   needs_consent             | "he has to consent first"
   needs_waivers_and_consent | "he has to clear waivers and consent first"

@@ -20,10 +20,12 @@ pub type Player {
   pub readonly first_season: Size,  // where his first tally's season is in the calendar
   pub readonly counts: Counts,
   pub readonly level: Level = :unsigned,
-  pub readonly club: Name? = none,  // while he's unsigned, this is his last club
+  pub readonly club: Name? = none,            // while he's unsigned, this is his last club
+  pub readonly service_at_joining: Size = 0,  // what he had earned before he came to that club
   pub readonly is_injured: Bool = false,
   pub readonly cleared_waivers_on: Day? = none,
   pub readonly consented_to_demotion_on: Day? = none,
+  pub readonly consented_to_trade_on: Map<Name, Day> = Map(),  // by the club that he'd go to
 }
   // His counts go by the league's numbers, and have one tally for each season of its calendar.
   claim @counts.limits.days_per_year == @league.days_per_year
@@ -35,6 +37,7 @@ pub type Player {
   claim if @level is :optioned { @counts.has_option() }
   claim every method { @counts.service() >= (old @counts).service() }
   claim every method { is_fair_demotion(old self, @level) }
+  claim every method { is_fair_transfer(old self, @club) }
 
 // Whether the seasons before this position are just those that ended before today.
 spec fn is_next_to_end(seasons: [Season], position: Int, today: Int) -> Bool {
@@ -56,6 +59,19 @@ spec fn is_fair_demotion(player: Player, level: Level) -> Bool {
     or (level is :minors and meets(service, league.rights.refuse_outright, league.days_per_year))
 
   not is_sent_down or ((level is :optioned or has_waivers) and (has_consent or not may_refuse))
+}
+
+// What the record has to show for a player who is under contract to end up with this club.
+spec fn is_fair_transfer(player: Player, club: Name?) -> Bool {
+  league = player.league
+  service = player.counts.service()
+  with_club = service - player.service_at_joining
+  may_refuse = meets(service, league.rights.refuse_trade, league.days_per_year)
+    and meets(with_club, league.rights.refuse_trade_with_club, league.days_per_year)
+  has_consent = club is some(name)
+    and is_recent(player.consented_to_trade_on.get(name), player.today, league.consent_days)
+
+  player.level is :unsigned or club == player.club or has_consent or not may_refuse
 }
 
 spec fn is_recent(day: Day?, today: Int, lasts: Int) -> Bool {
@@ -89,6 +105,7 @@ pub fn Player.advance_to(edit self, date: Date) {
 
   while @today < day {
     invariant @level == old @level or @level is :recalled | :top
+    invariant @club == old @club
 
     @advance_within_season(day)
   }
@@ -130,9 +147,15 @@ pub fn Player.has_consented_to_demotion(self) -> Bool {
   @consented_to_demotion_on is some(day) and @today - day < @league.consent_days
 }
 
+pub fn Player.has_consented_to_trade(self, club: Str) -> Bool {
+  @consented_to_trade_on.get(club) is some(day) and @today - day < @league.consent_days
+}
+
 // The career service, in days, that earns him this right, or none if the league doesn't have it.
 pub fn Player.service_needed(self, right: Right) -> Int? {
-  @league.days_in(try right.threshold(@league))
+  in_all = @league.days_in(try right.threshold(@league))
+  if right is not :refuse_trade { return in_all }
+  max(in_all, @service_at_joining + @league.days_in(@league.rights.refuse_trade_with_club))
 }
 
 pub fn Player.has_right(self, right: Right) -> Bool {
@@ -161,8 +184,16 @@ table missing_permission(lacks_waivers: Bool, lacks_consent: Bool) -> Refusal? {
   false | false => none
 }
 
-// Says why this move can't be made today, or returns none if it can.
-pub fn Player.refusal(self, kind: Kind) -> Refusal? {
+fn Player.trade_refusal(self, club: Name?) -> Refusal? {
+  if club == @club { return :same_club }
+
+  has_consent = club is some(name) and @has_consented_to_trade(name)
+  if @has_right(:refuse_trade) and not has_consent { :needs_consent } else { none }
+}
+
+// Says why this move can't be made today, or returns none if it can. With no `club`, a move that
+// names one is judged for a club that his record has nothing to do with.
+pub fn Player.refusal(self, kind: Kind, club: Name? = none) -> Refusal? {
   if @level is :unsigned {
     return if kind is :sign_major | :sign_minor { none } else { :unsigned }
   }
@@ -180,6 +211,8 @@ pub fn Player.refusal(self, kind: Kind) -> Refusal? {
     } else {
       @demotion_refusal(is_outright: true)
     }
+    :trade => @trade_refusal(club)
+    :consent_trade => if club == @club { :same_club } else { none }
     :injure => if @is_injured { :injured } else { none }
     :activate => if @is_injured { none } else { :not_injured }
     :elect_free_agency => {
@@ -194,17 +227,17 @@ pub fn Player.refusal(self, kind: Kind) -> Refusal? {
 pub fn Player.make(edit self, kind: Kind, club: Name? = none) {
   require kind.names_club == (club is not none)
 
-  claim fails == ((old self).refusal(kind) is not none)
+  claim fails == ((old self).refusal(kind, club) is not none)
   claim if fails { identical(self, old self) }
 
   // Only the passing of days changes his counts.
   claim @counts == old @counts and @today == old @today
 
-  if @refusal(kind) is some(reason) { fail reason }
+  if @refusal(kind, club) is some(reason) { fail reason }
 
   match kind {
     :sign_major | :sign_minor => {
-      @club = club
+      @join(club)
       @level = if kind is :sign_major { :top } else { :minors }
     }
     :promote => @level = :top
@@ -214,6 +247,10 @@ pub fn Player.make(edit self, kind: Kind, club: Name? = none) {
     }
     :clear_waivers => @cleared_waivers_on = @today
     :consent_demotion => @consented_to_demotion_on = @today
+    :trade => @join(club)
+    :consent_trade => {
+      @consented_to_trade_on[club else panic("this move names a club")] = @today
+    }
     :injure => @is_injured = true
     :activate => @is_injured = false
     :release | :elect_free_agency => {
@@ -222,6 +259,16 @@ pub fn Player.make(edit self, kind: Kind, club: Name? = none) {
       @void_permissions()
     }
   }
+}
+
+// His time with a club runs on if he signs with it again, with no other club in between.
+fn Player.join(edit self, club: Name?) {
+  proved require is_fair_transfer(self, club)
+
+  if club != @club { @service_at_joining = @counts.service() }
+  @club = club
+  @consented_to_trade_on.clear()
+  @void_permissions()
 }
 
 // Waivers and consent are good for one demotion, by the club that obtained them.

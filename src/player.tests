@@ -176,3 +176,47 @@ test "one day short of six years means another season" {
   expect player.service_on("2015-10-01") == "5.171"
   expect player.has_right(:arbitration) and not player.has_right(:free_agency)
 }
+
+test "a trade on option carries both counts, and two clubs share one option year" {
+  var player = signed("2010-04-01")
+  player.at("2010-05-01", :demote)
+  player.advance_to(date("2010-05-16"))
+  before = copy player.counts
+  player.make(:trade, "Bats")
+  expect player.counts == before and player.level == :optioned
+  player.at("2010-05-21", :promote)
+  expect player.counts.options_used() == 1
+  player.at("2010-06-01", :demote)
+  expect player.service_on("2010-10-01") == "0.041" and player.counts.options_used() == 1
+}
+
+test "waivers and consent don't follow him to a new club" {
+  var player = signed("2010-04-01")
+  player.at("2016-05-01", :clear_waivers)
+  player.make(:consent_demotion)
+  player.make(:trade, "Bats")
+  expect player.make(:outright) fails Refusal.needs_waivers_and_consent
+}
+
+test "with ten years, five of them with his club, he goes only where he has agreed to" {
+  var player = signed("2010-04-01")
+  expect player.make(each(Kind.trade, Kind.consent_trade), "Owls") fails Refusal.same_club
+  expect player.at("2019-09-20", :trade, "Bats") fails Refusal.needs_consent
+  player.make(:consent_trade, "Cats")
+  expect player.make(:trade, "Bats") fails Refusal.needs_consent
+  player.make(:trade, "Cats")
+
+  // The five years start again.
+  player.advance_to(date("2024-09-19"))
+  expect not player.has_right(:refuse_trade)
+  player.advance_to(date("2024-09-20"))
+  expect player.has_right(:refuse_trade)
+}
+
+test "signing again with the same club keeps his years with it" {
+  club = each("Owls", "Bats")
+  var player = signed("2010-04-01")
+  player.at("2019-11-01", :elect_free_agency)
+  player.at("2019-12-01", :sign_major, club)
+  expect player.has_right(:refuse_trade) == (club == "Owls")
+}
