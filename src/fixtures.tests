@@ -1,6 +1,8 @@
 // What the tests of several modules share.
 import time { Date }
 import ./league { League, Season, Service, Thresholds }
+import ./moves { Kind }
+import ./player { Player }
 
 pub fn date(text: Str) -> Date { Date.parse(text) else panic("a test's date is valid") }
 
@@ -28,4 +30,10 @@ pub fn majors() -> League {
       Season { first: date("{2010 + i}-04-01"), last: date("{2010 + i}-09-30") }
     }),
   }
+}
+
+pub fn signed(on: Str, kind: Kind = :sign_major, league: League = majors()) -> Player {
+  var player = Player.new(Frozen.of(league), date(on))
+  player.make(kind, "Owls")
+  player
 }

@@ -26,11 +26,11 @@ pub type Calendar = List<Season>
 
 // The service that earns each right. A league leaves out a right that it doesn't have.
 pub data Thresholds {
-  arbitration: Service?,
-  free_agency: Service?,
-  refuse_outright: Service?,
-  refuse_demotion: Service?,
-  refuse_trade: Service?,
+  arbitration: Service? = none,
+  free_agency: Service? = none,
+  refuse_outright: Service? = none,
+  refuse_demotion: Service? = none,
+  refuse_trade: Service? = none,
   refuse_trade_with_club: Service = Service { years: 0 },  // the part that's with his present club
 }
 
@@ -89,6 +89,9 @@ pub fn League.season_or_estimate(self, position: Size) -> Season? {
 // Whether days can be counted up to this date. They can't once a season that the calendar doesn't
 // list might be under way, since its service would be missed without a word.
 pub fn League.covers(self, date: Date) -> Bool {
+  // A very long season overlaps the estimates beside it, and what's listed comes first.
+  if @seasons[0].first <= date <= @seasons[@seasons.size - 1].last { return true }
+
   if @seasons[0].years_later(-1) is some(before) and date <= before.last { return false }
   if @season_or_estimate(@seasons.size) is some(after) and date >= after.first { return false }
   true

@@ -154,8 +154,9 @@ pub fn Player.has_consented_to_trade(self, club: Str) -> Bool {
 // The career service, in days, that earns him this right, or none if the league doesn't have it.
 pub fn Player.service_needed(self, right: Right) -> Int? {
   in_all = @league.days_in(try right.threshold(@league))
-  if right is not :refuse_trade { return in_all }
-  max(in_all, @service_at_joining + @league.days_in(@league.rights.refuse_trade_with_club))
+  with_club = @league.days_in(@league.rights.refuse_trade_with_club)
+  if right is not :refuse_trade or with_club == 0 { return in_all }
+  max(in_all, @service_at_joining + with_club)
 }
 
 pub fn Player.has_right(self, right: Right) -> Bool {

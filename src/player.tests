@@ -1,10 +1,4 @@
-import ./fixtures { date, majors }
-
-fn signed(on: Str, kind: Kind = :sign_major, league: League = majors()) -> Player {
-  var player = Player.new(Frozen.of(league), date(on))
-  player.make(kind, "Owls")
-  player
-}
+import ./fixtures { date, majors, signed }
 
 fn Player.at(edit self, on: Str, kind: Kind, club: Name? = none) {
   @advance_to(date(on))

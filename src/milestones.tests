@@ -1,0 +1,70 @@
+import ./fixtures { date, majors, signed, years }
+import ./league { League, Season, Thresholds }
+
+fn milestone(player: Player, right: Right) -> Milestone {
+  milestones(player).first_where(each => each.right == right) else panic("the league has it")
+}
+
+fn listed(reached: Str, begins: Str) -> Dates {
+  Dates { reached: date(reached), begins: date(begins), is_estimate: false }
+}
+
+test "a rookie's dates are projected, and stay the same once he has reached them" {
+  var player = signed("2010-04-01")
+  for is_held in [false, true] {
+    expect milestone(player, :free_agency)
+      == Milestone { right: :free_agency, is_held, dates: listed("2015-09-19", "2015-10-01") }
+    expect milestone(player, :refuse_demotion).dates == listed("2014-09-19", "2014-09-20")
+    player.advance_to(date("2020-01-01"))
+  }
+}
+
+test "twelve days in the minors put off free agency by a year" {
+  expect milestone(signed("2010-04-12"), :free_agency).dates?.begins == date("2015-10-01")
+  expect milestone(signed("2010-04-13"), :free_agency).dates == listed("2016-04-01", "2016-10-01")
+}
+
+test "a short option doesn't put it off, but a long one does" {
+  var player = signed("2010-04-01")
+  player.make(:demote)
+  player.advance_to(date("2010-04-20"))
+  expect milestone(player, :free_agency).dates?.begins == date("2015-10-01")
+  player.advance_to(date("2010-04-21"))
+  expect milestone(player, :free_agency).dates?.begins == date("2016-10-01")
+}
+
+test "a date past the calendar is marked as an estimate" {
+  expect milestone(signed("2025-04-01"), :arbitration).dates
+    == Dates { reached: date("2027-09-19"), begins: date("2027-10-01"), is_estimate: true }
+}
+
+test "an unsigned player keeps his past dates, and has no projections" {
+  var player = signed("2010-04-01")
+  player.advance_to(date("2014-01-01"))
+  player.make(:release)
+  expect milestone(player, :arbitration).dates == listed("2012-09-19", "2012-10-01")
+  expect milestone(player, :free_agency).dates is none
+}
+
+test "a right may take no service, take more than the calendar has, or not exist" {
+  rights = Thresholds { refuse_outright: years(0), free_agency: years(9999) }
+  expect milestones(signed("2010-04-01", league: League { ..majors(), rights })) == [
+    Milestone { right: :free_agency, is_held: false, dates: none },
+    Milestone { right: :refuse_outright, is_held: true, dates: none },
+  ]
+}
+
+test "a trade doesn't move the date of a veto that takes no years with the club" {
+  league = League { ..majors(), rights: Thresholds { refuse_trade: years(1) } }
+  var player = signed("2010-04-01", :sign_major, league)
+  player.advance_to(date("2013-01-01"))
+  player.make(:consent_trade, "Bats")
+  player.make(:trade, "Bats")
+  expect milestone(player, :refuse_trade).dates == listed("2010-09-19", "2010-09-20")
+}
+
+test "the longest season can be repeated, though its estimates overlap" {
+  seasons = [Season { first: date("2024-01-01"), last: date("2024-12-31") }]
+  player = signed("2024-01-01", league: League { ..majors(), seasons, days_per_year: 366 })
+  expect milestone(player, :arbitration).dates?.reached == date("2027-01-02")
+}
