@@ -1,0 +1,63 @@
+// A league's players, built up from its moves.
+import time { Date }
+import ./league { League }
+import ./moves { Move, Name, Refusal }
+import ./player { Player }
+
+pub type Book { league: Frozen<League>, pub readonly players: Map<Name, Player> = Map() }
+
+pub fn Book.new(take league: League) -> Book { Book { league: Frozen.of(league) } }
+
+// Returns a player as he stands at the start of `date`, after any moves of that day. It fails for a
+// date before his last move. Someone who has no moves is unsigned.
+pub fn Book.player_on(self, name: Str, date: Date) -> Player {
+  var player = @players.get(name) else return Player.new(@league, date)
+  player.advance_to(date)
+  player
+}
+
+// Adds a move, or fails with the reason that it's refused. Each player's moves have to come in
+// order of date.
+pub fn Book.record(edit self, move: Move) {
+  claim if fails { identical(self, old self) }
+  claim every other: Name {
+    other == move.player or identical(@players.get(other), (old @players).get(other))
+  }
+
+  // A move, such as a trade, leaves him with just the counts that he'd have had that day without
+  // it.
+  claim if succeeds {
+    @players[move.player].counts == (old self).player_on(move.player, move.date).counts
+  }
+
+  // He never loses service that he has earned.
+  claim if (old @players).get(move.player) is some(was) {
+    @players[move.player].counts.service() >= was.counts.service()
+  }
+
+  var player = @player_on(move.player, move.date)
+  player.make(move.kind, move.club)
+  @players[move.player] = player
+}
+
+// Records the moves in order of date, and those of one day in the order given. It leaves out those
+// after `through`. `on_refusal` gets the position in `moves` of each one that's refused, and can
+// fail to stop the replay, which otherwise goes on without that move.
+pub fn replay<E>(
+  take league: League,
+  moves: [Move],
+  through: Date?,
+  on_refusal: fn(Size, Refusal) fails E,
+) -> Book {
+  var positions: List<Size> = List.filled_by(moves.size, position => position)
+  positions.sort_by_int(position => moves[position].date.day_number())
+
+  var book = Book.new(league)
+  for position in positions {
+    move = moves[position]
+    if through is some(last) and move.date > last { break }
+    book.record(move) catch reason { on_refusal(position, reason) }
+  }
+
+  book
+}

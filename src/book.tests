@@ -1,0 +1,40 @@
+import ./fixtures { date, majors }
+import ./moves { Kind }
+
+fn move(on: Str, player: Str, kind: Kind, club: Name? = none) -> Move {
+  Move { date: date(on), player, kind, club }
+}
+
+fn unsorted() -> List<Move> {
+  [
+    move("2010-06-01", "Ann", :release),
+    move("2010-04-01", "Bo", :promote),
+    move("2010-04-01", "Ann", :sign_minor, "Owls"),
+    move("2010-04-01", "Ann", :promote),
+  ]
+}
+
+test "moves are replayed by date, and those of one day in the order given" {
+  var refused = List<(Size, Refusal)>()
+  book = replay(majors(), unsorted(), none, (position, reason) => refused.push((position, reason)))
+  expect refused == [(1, :unsigned)]
+  expect book.players.keys() == ["Ann"]
+  expect book.player_on("Ann", date("2011-01-01")).counts.service() == 61
+}
+
+test "a replay takes in the moves of its last day, and none after" {
+  book = replay(majors(), unsorted(), date("2010-04-01"), (_, _) => {})
+  expect book.player_on("Ann", date("2010-04-01")).level == :top
+}
+
+test "the caller can stop a replay at a refusal" {
+  expect replay(majors(), unsorted(), none, (_, reason) => { fail reason }) fails Refusal.unsigned
+}
+
+test "a refused move doesn't even move his clock on" {
+  var book = Book.new(majors())
+  book.record(move("2010-04-01", "Ann", :sign_major, "Owls"))
+  expect book.record(move("2012-04-01", "Ann", :promote)) fails Refusal.already_up
+  book.record(move("2011-04-01", "Ann", :demote))
+  expect book.record(move("2011-03-31", "Ann", :injure)) fails Refusal.out_of_order
+}
