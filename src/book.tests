@@ -1,9 +1,4 @@
-import ./fixtures { date, majors }
-import ./moves { Kind }
-
-fn move(on: Str, player: Str, kind: Kind, club: Name? = none) -> Move {
-  Move { date: date(on), player, kind, club }
-}
+import ./fixtures { date, majors, move }
 
 fn unsorted() -> List<Move> {
   [

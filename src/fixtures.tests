@@ -1,7 +1,7 @@
 // What the tests of several modules share.
 import time { Date }
 import ./league { League, Season, Service, Thresholds }
-import ./moves { Kind }
+import ./moves { Kind, Move, Name }
 import ./player { Player }
 
 pub fn date(text: Str) -> Date { Date.parse(text) else panic("a test's date is valid") }
@@ -36,4 +36,8 @@ pub fn signed(on: Str, kind: Kind = :sign_major, league: League = majors()) -> P
   var player = Player.new(Frozen.of(league), date(on))
   player.make(kind, "Owls")
   player
+}
+
+pub fn move(on: Str, player: Str, kind: Kind, club: Name? = none) -> Move {
+  Move { date: date(on), player, kind, club }
 }

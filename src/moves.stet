@@ -5,21 +5,22 @@ import time { Date }
 // A player's or a club's name or id. Names are compared exactly.
 pub type Name = Text where not it.is_blank(), "can't be blank"
 
-// `names_club` says whether the move names the club that he would join.
-pub table Kind      | names_club: Bool {
-  sign_major        | true
-  sign_minor        | true
-  promote           | false
-  demote            | false  // on option if he has one, and otherwise outright
-  outright          | false  // to the minors for good, which uses no option year
-  clear_waivers     | false
-  consent_demotion  | false
-  trade             | true  // a waiver claim is recorded as one too
-  consent_trade     | true
-  injure            | false
-  activate          | false
-  release           | false
-  elect_free_agency | false
+// `names_club` says whether the move names the club that he would join. Paperwork only permits a
+// later move.
+pub table Kind      | names_club: Bool | is_paperwork: Bool {
+  sign_major        | true             | false
+  sign_minor        | true             | false
+  promote           | false            | false
+  demote            | false            | false  // on option if he has one, and otherwise outright
+  outright          | false            | false  // to the minors for good, which uses no option year
+  clear_waivers     | false            | true
+  consent_demotion  | false            | true
+  trade             | true             | false  // a waiver claim is recorded as one too
+  consent_trade     | true             | true
+  injure            | false            | false
+  activate          | false            | false
+  release           | false            | false
+  elect_free_agency | false            | false
 }
 
 pub data Move { date: Date, player: Name, kind: Kind, club: Name? }

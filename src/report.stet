@@ -1,0 +1,82 @@
+// All that's known of one player on one day, as plain data.
+import json { Json }
+import time { Date }
+import ./book { Book }
+import ./counts { Tally }
+import ./league { Season, Service }
+import ./milestones { Milestone, milestones }
+import ./moves { Kind, Name, Refusal }
+import ./player { Level, Player }
+
+pub data SeasonLine { season: Season, tally: Tally }
+
+// A move that has no `refusal` is permitted. With no `club`, that goes for any new club that has no
+// line of its own.
+pub data Verdict { move: Kind, club: Name?, refusal: Refusal? }
+
+pub data Report {
+  player: Name,
+  date: Date,
+  club: Name?,
+  level: Level,
+  is_injured: Bool,
+  service: Service,
+  option_years_used: Size,
+  option_years_left: Size,
+  seasons: List<SeasonLine>,  // only those with days at the top level or on option
+  rights: List<Milestone>,
+  moves: List<Verdict>,
+}
+
+pub Report is Json { writes_null = true }
+
+// Reports on a player at the start of `date`, after any moves of that day.
+pub fn report(book: Book, name: Name, date: Date) -> Report {
+  player = book.player_on(name, date)
+  Report {
+    player: name,
+    date,
+    club: if player.level is :unsigned { none } else { player.club },
+    level: player.level,
+    is_injured: player.is_injured,
+    service: player.league.service_of(player.counts.service()),
+    option_years_used: player.counts.options_used(),
+    option_years_left: player.counts.options_left(),
+    seasons: season_lines(player),
+    rights: milestones(player),
+    moves: verdicts(player),
+  }
+}
+
+fn season_lines(player: Player) -> List<SeasonLine> {
+  var lines = List<SeasonLine>()
+  for index, tally in player.counts.finished + [player.counts.current] {
+    if tally == Tally {} { continue }
+    lines.push(SeasonLine { season: player.league.seasons[player.first_season + index], tally })
+  }
+
+  lines
+}
+
+fn verdicts(player: Player) -> List<Verdict> {
+  // Each verdict is the one that the move itself would get.
+  claim every verdict in result {
+    verdict.refusal == player.refusal(verdict.move, verdict.club)
+  }
+
+  var all = List<Verdict>()
+  for move in Kind.all {
+    if not move.is_paperwork {
+      all.push(Verdict { move, club: none, refusal: player.refusal(move) })
+    }
+  }
+
+  if player.refusal(:trade) is :needs_consent {
+    for club, _ in player.consented_to_trade_on {
+      refusal = player.refusal(:trade, club)
+      if refusal is none { all.push(Verdict { move: :trade, club, refusal }) }
+    }
+  }
+
+  all
+}

@@ -1,0 +1,38 @@
+import ./fixtures { date, majors, move }
+
+fn permitted(report: Report) -> List<Text> {
+  report.moves.filter_map(verdict => {
+    if verdict.refusal is not none { return none }
+    if verdict.club is some(club) { "{verdict.move.name} {club}" } else { "{verdict.move.name}" }
+  })
+}
+
+test "a report has his counts, his seasons and the moves that are open" {
+  var book = Book.new(majors())
+  book.record(move("2010-06-01", "Ann", :sign_minor, "Owls"))
+  book.record(move("2011-04-01", "Ann", :promote))
+  book.record(move("2012-04-11", "Ann", :demote))
+  ann = report(book, "Ann", date("2012-05-11"))
+  expect (ann.service.notation(), ann.option_years_used, ann.option_years_left) == ("1.010", 1, 2)
+  expect ann.seasons.map(line => (line.season.first.year, line.tally)) == [
+    (2011, Tally { top_days: 183, service: 172 }),
+    (2012, Tally { top_days: 10, option_days: 30, service: 10, used_option: true }),
+  ]
+  expect permitted(ann) == ["promote", "trade", "injure", "release"]
+}
+
+test "a trade that he can veto is permitted only to the clubs that he has agreed to" {
+  var book = Book.new(majors())
+  book.record(move("2010-04-01", "Ann", :sign_major, "Owls"))
+  book.record(move("2021-05-01", "Ann", :consent_trade, "Bats"))
+  book.record(move("2021-05-04", "Ann", :consent_trade, "Cats"))
+  expect permitted(report(book, "Ann", date("2021-05-06"))) == ["injure", "release", "trade Cats"]
+}
+
+test "a released player has no club, and can only be signed" {
+  var book = Book.new(majors())
+  book.record(move("2010-04-01", "Ann", :sign_major, "Owls"))
+  book.record(move("2010-05-01", "Ann", :release))
+  ann = report(book, "Ann", date("2026-01-01"))
+  expect ann.club is none and permitted(ann) == ["sign_major", "sign_minor"]
+}
