@@ -214,3 +214,11 @@ test "signing again with the same club keeps his years with it" {
   player.at("2019-12-01", :sign_major, club)
   expect player.has_right(:refuse_trade) == (club == "Owls")
 }
+
+test "consent to a trade doesn't outlast the contract that it was given under" {
+  var player = signed("2010-04-01")
+  player.at("2021-05-01", :consent_trade, "Bats")
+  player.make(:release)
+  player.make(:sign_major, "Owls")
+  expect player.make(:trade, "Bats") fails Refusal.needs_consent
+}
