@@ -1,4 +1,5 @@
 // The entries of a league's record, and the reasons that one can be refused.
+import csv
 import json { Json }
 import time { Date }
 
@@ -48,5 +49,6 @@ pub Refusal is Shown {
   fn text(self) -> Text { @message }
 }
 
+pub Move is csv.Csv { kind as "move" }
 pub Kind is Json
 pub Refusal is Json
