@@ -71,3 +71,84 @@ test "damaged moves are read or refused, and never panic or hang" (position: u16
     replay(league, sheet.moves, none, (_, _) => {}).players.size
   })
 }
+
+test "roster has a line for each player, by name" with scenarios {
+  expected = """
+    Player       Club    Level     Service  Options left  Demotion       Free agency
+    Jun Sato     Owls    optioned    1.060             2  -              about 2031-09-27
+    Rafa Ibarra  Pilots  top         2.097             0  needs waivers  about 2029-09-27
+    Walt Okafor  Owls    top        11.097             3  needs consent  since 2020-09-28
+
+    """
+  with_demo(() => {
+    expect run_command("roster league moves --on 2026-07-01") == CommandResult { stdout: expected }
+  })
+}
+
+test "roster leaves out later moves, and reports refusals up to its day" with scenarios {
+  with_demo(() => {
+    add_moves("2019-07-01,Walt Okafor,demote,\n2019-07-02,Nobody,promote,\n")
+    expect run_command("roster league moves --on 2019-07-01") == CommandResult {
+      exit_code: 1,
+      stdout: "Player       Club  Level         Service  Options left  Demotion  Free agency\n"
+        + "Walt Okafor  Owls  top, injured    4.095             3  injured   from 2020-09-28\n",
+      stderr: "moves:20: 2019-07-01 demote Walt Okafor is refused: he is on the injured list\n",
+    }
+  })
+}
+
+test "player shows his seasons, rights and moves" with scenarios {
+  expected = """
+    Al on 2026-07-01: Owls, optioned
+    Service 0.010. Option years: 1 used, 2 left.
+
+    Season  Top days  Option days  Service days  Option year
+    2026    10        20           10            used
+
+    Right            Has it            Service reached
+    arbitration      about 2029-09-27  2029-06-05
+    free_agency      about 2032-09-27  2032-06-05
+    refuse_outright  about 2029-06-06  2029-06-05
+    refuse_demotion  about 2031-06-06  2031-06-05
+    refuse_trade     about 2036-06-06  2036-06-05
+
+    Move               Today
+    sign_major         no: he is already under contract
+    sign_minor         no: he is already under contract
+    promote            permitted
+    demote             no: he is already in the minors
+    outright           no: he has to clear waivers first
+    trade              permitted
+    injure             permitted
+    activate           no: he isn't on the injured list
+    release            permitted
+    elect_free_agency  no: he hasn't earned free agency
+
+    """
+  with_demo(() => {
+    add_moves("2026-06-01,Al,sign_major,Owls\n2026-06-11,Al,demote,\n")
+    expect run_command("player league moves Al --on 2026-07-01")
+      == CommandResult { stdout: expected }
+  })
+}
+
+test "the JSON has the same reports" with scenarios {
+  with_demo(() => {
+    add_moves("2026-06-01,Al,sign_major,Owls\n")
+    all = json.decode<List<Report>>(
+      run_command("roster league moves --on 2026-07-01 --json").stdout
+    )
+    expect all.map(each => each.service.notation()) == ["0.030", "1.060", "2.097", "11.097"]
+    one = run_command("player league moves Al --on 2026-07-01 --json").stdout
+    expect json.decode<Report>(one) == all[0]
+  })
+}
+
+test "there's no report for an unknown player, or a day past the calendar" with scenarios {
+  with_demo(() => {
+    expect run_command("player league moves Al --on 2026-07-01")
+      == bad_input("nobody named Al has signed by 2026-07-01")
+    expect run_command("roster league moves --on 2028-03-25")
+      == bad_input("the league's calendar doesn't reach 2028-03-25")
+  })
+}

@@ -28,7 +28,7 @@ pub data Report {
   moves: List<Verdict>,
 }
 
-pub Report is Json { writes_null = true }
+pub Report is Json
 
 // Reports on a player at the start of `date`, after any moves of that day.
 pub fn report(book: Book, name: Name, date: Date) -> Report {
