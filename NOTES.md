@@ -24,3 +24,21 @@ SPEC.md is a brief, so these were decided by the way that Major League Baseball 
    stays at the top level gains each right on the date that was projected.
 
 ## Other rules
+- A move takes effect at the start of its day, and the day counts by where its last move left him.
+- Names are compared exactly, once spaces around a cell are trimmed. Two players with one name need
+  different ids. Other columns of the moves file are ignored.
+- Only days in season count. A demotion between seasons needs an option for the coming season.
+- A player whose option has ended with its season is shown as `recalled`. A `promote` for him is
+  accepted up to opening day, but isn't needed.
+- A player on the injured list can't be sent down, but can be promoted or traded, and stays on it
+  until he's activated or leaves his club. Days that he's hurt while on option are option days.
+- Waivers and consent to a demotion are spent by any demotion. They and consent to a trade are void
+  once he is traded or leaves his club.
+- A player who may refuse a demotion may refuse an outright too.
+- Time with a club starts again at a trade, or when he signs with a different club. A short option's
+  credit goes to the club that he has when the season ends, and is dated on its last day.
+- Free agency can be elected only between seasons. Arbitration is still shown as held after it.
+- An unsigned player keeps his counts, and has no projected dates.
+- A season lasts at most 366 days, and a year that's missing between two listed seasons wasn't played.
+- Seasons outside the calendar are estimated to repeat its nearest one. A move or a report is refused
+  if it's dated during or beyond such a season, since service might be missed.
