@@ -8,8 +8,10 @@ pub type Day = time.DayNumber
 pub type DaysInYear = Int where 1 <= it <= 366
 pub type Days = Int where it >= 1
 
-// An amount of service. No career can outlast the calendar's 9,999 years.
-pub data Service { years: time.Year, days: Size = 0 }
+// A league may play several seasons a year, but no more than the years 0 to 9999 have days.
+pub type ServiceYears = Int where 0 <= it <= 3_652_425
+
+pub data Service { years: ServiceYears, days: Size = 0 }
 
 // Service is written as baseball writes it: 2.045 is 2 years and 45 days.
 pub fn Service.notation(self) -> Text { "{@years}.{@days.zero_pad(3)}" }

@@ -44,3 +44,7 @@ test "the calendar covers the winters at each end, and no more" {
   expect majors().covers(date("2026-03-31"))
   expect not majors().covers(date("2026-04-01"))
 }
+
+test "service can pass 9,999 years in a league of very short seasons" {
+  expect League { ..majors(), days_per_year: 1 }.service_of(10_000).notation() == "10000.000"
+}
