@@ -1,217 +1,366 @@
 // Compares the library with a slow model, which keeps a diary of where a player spent each day and
-// counts everything again from that. Day 0 is 1970-01-01. Each season is days 3 to 9 of every ten.
-import random
+// counts everything again from that. It calls nothing of the library's, and only builds its data.
+import random { Rng }
 import time { Date }
 import ./book { Book }
+import ./counts { Tally }
 import ./league { League, Season, Service, Thresholds }
-import ./moves { Kind, Move }
-import ./report { report }
+import ./milestones { Dates, Milestone }
+import ./moves { Kind, Move, Refusal }
+import ./player { Level }
+import ./report { Report, SeasonLine, Verdict, report }
 import ./rights { Right }
 
-type Small = Int where 1 <= it <= 4
-type Threshold = Int where 1 <= it <= 30
-
-// A league's numbers, with its thresholds in days.
+// A league, with its thresholds in days and its dates as day numbers.
 data Rules {
-  extra_days: Small,
-  option_years: Small,
-  option_days: Small,
+  year: Int,
+  option_years: Int,
+  option_days: Int,
   credits: Bool,
-  waiver_days: Small,
-  consent_days: Small,
-  arbitration: Threshold,
-  free_agency: Threshold,
-  refuse_outright: Threshold,
-  refuse_demotion: Threshold,
-  refuse_trade: Threshold,
-  with_club: Small,
+  waiver_days: Int,
+  consent_days: Int,
+  thresholds: List<Int?>,  // in the order of Right.all
+  with_club: Int,
+  seasons: List<Span>,  // those that are listed, and then enough estimates to earn any right
+  listed: Int,
 }
 
-fn Rules.year(self) -> Int { 4 + @extra_days }
+data Span { first: Int, last: Int }
 
-fn Rules.service(self, days: Int) -> Service {
-  Service { years: days / @year(), days: days % @year() }
+fn Span.years_later(self, years: Int) -> Span {
+  Date { year, month, day } = Date.from_day_number(@first)
+  opening = Date.of(year + years, month, day) else Date { year: year + years, month: 2, day: 28 }
+  Span { first: opening.day_number(), last: opening.day_number() + @last - @first }
+}
+
+fn Span.season(self) -> Season {
+  Season { first: Date.from_day_number(@first), last: Date.from_day_number(@last) }
+}
+
+// Seasons last 1 to 10 days. Some have no winter between them, and some have more than a year.
+fn draw_rules(edit rng: Rng) -> Rules {
+  listed = 1 + rng.below(16)
+  var seasons = List<Span>(), day = 19_700 + rng.below(90)  // The calendar may pass 2024-02-29.
+  for _ in 0..listed {
+    last = day + rng.below(10)
+    seasons.push(Span { first: day, last })
+    day = last + 1 + (if rng.below(20) == 0 { 400 } else { rng.below(5) })
+  }
+
+  for years in 1..=32 { seasons.push(seasons[listed - 1].years_later(years)) }
+
+  Rules {
+    year: 1 + rng.below(8),
+    option_years: rng.below(4),
+    option_days: 1 + rng.below(4),
+    credits: rng.below(2) == 0,
+    waiver_days: 1 + rng.below(4),
+    consent_days: 1 + rng.below(4),
+    thresholds: List.filled_by(Right.all.size, _ => draw_threshold(edit rng)),
+    with_club: if rng.below(4) == 0 { 0 } else { 1 + rng.below(9) },
+    seasons,
+    listed,
+  }
+}
+
+fn draw_threshold(edit rng: Rng) -> Int? {
+  match rng.below(8) {
+    0 => none
+    1 => 0
+    2..=4 => 1 + rng.below(8)
+    else => 1 + rng.below(30)
+  }
+}
+
+fn Rules.service(self, days: Int) -> Service { Service { years: days / @year, days: days % @year } }
+
+fn Rules.threshold(self, right: Right) -> Service? {
+  @thresholds[Int(right)].map(days => @service(days))
 }
 
 fn Rules.league(self) -> League {
   League {
-    days_per_year: @year(),
-    option_years: @option_years - 1,
+    days_per_year: @year,
+    option_years: @option_years,
     option_days: @option_days,
     credits_short_options: @credits,
     waiver_days: @waiver_days,
     consent_days: @consent_days,
     rights: Thresholds {
-      arbitration: @service(@arbitration),
-      free_agency: @service(@free_agency),
-      refuse_outright: @service(@refuse_outright),
-      refuse_demotion: @service(@refuse_demotion),
-      refuse_trade: @service(@refuse_trade),
-      refuse_trade_with_club: @service(3 * (@with_club - 1)),
+      arbitration: @threshold(:arbitration),
+      free_agency: @threshold(:free_agency),
+      refuse_outright: @threshold(:refuse_outright),
+      refuse_demotion: @threshold(:refuse_demotion),
+      refuse_trade: @threshold(:refuse_trade),
+      refuse_trade_with_club: @service(@with_club),
     },
-    seasons: List.filled_by(40, i => {
-      Season { first: Date.from_day_number(10 * i + 3), last: Date.from_day_number(10 * i + 9) }
-    }),
+    seasons: @seasons[..@listed].map(span => span.season()),
   }
 }
 
-type Place = nowhere | farm | down | back | up
+fn Rules.covers(self, day: Int) -> Bool {
+  @seasons[0].years_later(-1).last < day < @seasons[@listed].first
+}
+
+// The days in or near a season, from the estimate before the calendar to the one after it.
+fn Rules.busy_days(self) -> List<Int> {
+  var days = List<Int>()
+  for span in [@seasons[0].years_later(-1)] + @seasons[..@listed + 1] {
+    for day in span.first - 3..=span.last + 3 { days.push_unique(day) }
+  }
+
+  days
+}
+
+type Paper = waivers | consent | trade_to(Text)
 
 type Model {
   rules: Rules,
-  diary: List<Place> = [],
-  place: Place = :nowhere,
+  today: Int,
+  diary: List<List<Level>> = [[]],  // by season, ending with the one that's under way or next
+  level: Level = :unsigned,
   club: Text = "",
-  joined: Int = 0,
+  service_elsewhere: Int = 0,
   is_hurt: Bool = false,
-  papers: List<(Text, Int)> = [],  // each with the first day that it's no longer good
+  papers: List<(Paper, Int)> = [],   // each with the first day that it's no longer good
+  reached: Map<Right, Int> = Map(),  // the day that he was seen to earn each right
+  began: Map<Right, Int> = Map(),    // the first day that he was seen to hold it
 }
 
-fn Model.end_day(edit self) {
-  day = @diary.size % 10
-  if day >= 3 and @place is :back { @place = :up }
-  @diary.push(if day >= 3 { @place } else { :nowhere })
-  if day == 9 and @place is :down { @place = :back }
+fn Model.new(rules: Rules) -> Model { Model { rules, today: rules.busy_days()[0] } }
+
+fn Model.season(self) -> Span { @rules.seasons[@diary.size - 1] }
+
+fn Model.pass_to(edit self, day: Int) {
+  while @today < day {
+    if @today < @season().first { @today = min(day, @season().first) } else { @play_day() }
+  }
 }
 
-fn Model.service_before(self, day: Int) -> Int {
-  var total = 0
-  for season in @diary[..day].chunks(10) {
-    down = season.count(place => place is :down)
-    is_repaid = @rules.credits and season.size == 10 and down < @rules.option_days
-    total += min(
-      season.count(place => place is :up) + (if is_repaid { down } else { 0 }),
-      @rules.year(),
-    )
+fn Model.play_day(edit self) {
+  rights = Right.all.filter(right => not @has(right))
+  if @level is :recalled { @level = :top }
+  @diary[@diary.size - 1].push(@level)
+  if @today == @season().last {
+    @diary.push([])
+    if @level is :optioned { @level = :recalled }
   }
 
-  total
-}
-
-fn Model.uses_option(self, season: [Place]) -> Bool {
-  season.count(place => place is :down) >= @rules.option_days
-}
-
-fn Model.options_used(self) -> Int {
-  var total = 0
-  for season in @diary.chunks(10) {
-    if @uses_option(season) { total += 1 }
+  for right in rights {
+    if @earns(right, @service()) { _ = @reached.get_or_insert(right, @today) }
+    if @has(right) { @began[right] = @today + 1 }
   }
 
-  total
+  @today += 1
 }
+
+fn Model.tally(self, position: Int) -> Tally {
+  top_days = @diary[position].count(level => level is :top)
+  option_days = @diary[position].count(level => level is :optioned)
+  used_option = option_days >= @rules.option_days
+  is_repaid = @rules.credits and position < @diary.size - 1 and not used_option
+  service = min(top_days + (if is_repaid { option_days } else { 0 }), @rules.year)
+  Tally { top_days, option_days, service, used_option }
+}
+
+fn Model.tallies(self) -> List<Tally> { List.filled_by(@diary.size, position => @tally(position)) }
+
+fn Model.service(self) -> Int { @tallies().sum(tally => tally.service) }
+
+fn Model.options_used(self) -> Int { @tallies().count(tally => tally.used_option) }
 
 fn Model.is_free_to_send_down(self) -> Bool {
-  @uses_option(@diary[@diary.size / 10 * 10..]) or @options_used() < @rules.option_years - 1
+  @tally(@diary.size - 1).used_option or @options_used() < @rules.option_years
+}
+
+fn Model.earns(self, right: Right, service: Int) -> Bool {
+  threshold = @rules.thresholds[Int(right)] else return false
+  service >= threshold
+    and (right is not :refuse_trade or service - @service_elsewhere >= @rules.with_club)
 }
 
 fn Model.has(self, right: Right) -> Bool {
-  now = @service_before(@diary.size)
-  last_winter = @service_before(@diary.size / 10 * 10)
-  match right {
-    :arbitration => last_winter >= @rules.arbitration
-    :free_agency => last_winter >= @rules.free_agency
-    :refuse_outright => now >= @rules.refuse_outright
-    :refuse_demotion => now >= @rules.refuse_demotion
-    :refuse_trade =>
-      now >= @rules.refuse_trade and now - @service_before(@joined) >= 3 * (@rules.with_club - 1)
+  this_season = if right is :arbitration | :free_agency {
+    @tally(@diary.size - 1).service
+  } else {
+    0
   }
+
+  @earns(right, @service() - this_season)
 }
 
-fn Model.shows(self, paper: Str) -> Bool {
-  @papers.any(((name, end)) => name == paper and @diary.size < end)
+fn Model.shows(self, paper: Paper) -> Bool {
+  @papers.any(((each, end)) => each == paper and @today < end)
 }
 
-fn Model.allows(self, kind: Kind, club: Str) -> Bool {
-  if kind is :sign_major | :sign_minor { return @place is :nowhere }
-  if @place is :nowhere { return false }
+fn Model.objection(self, kind: Kind, club: Str) -> Refusal? {
+  is_signing = kind is :sign_major | :sign_minor
+  if not @rules.covers(@today) { return :outside_calendar }
+  if @level is :unsigned {
+    return if is_signing { none } else { :unsigned }
+  }
 
-  may_go = not @is_hurt and (@shows("consent") or not @has(:refuse_demotion))
-  may_stay = may_go and @shows("waivers") and (@shows("consent") or not @has(:refuse_outright))
+  if is_signing { return :already_signed }
+
   match kind {
-    :promote => @place is not :up
-    :demote => @place is :up | :back and (if @is_free_to_send_down() { may_go } else { may_stay })
-    :outright => @place is not :farm and may_stay
-    :trade => club != @club and (@shows(club) or not @has(:refuse_trade))
-    :consent_trade => club != @club
-    :injure => not @is_hurt
-    :activate => @is_hurt
-    :elect_free_agency => @has(:free_agency) and @diary.size % 10 < 3
-    else => true
+    :promote if @level is :top => :already_up
+    :demote if @level is :optioned => :already_down
+    :demote | :outright if @level is :minors => :already_down
+    :demote | :outright | :injure if @is_hurt => :injured
+    :demote => @demotion_objection(is_outright: not @is_free_to_send_down())
+    :outright => @demotion_objection(is_outright: true)
+    :trade | :consent_trade if club == @club => :same_club
+    :trade if @has(:refuse_trade) and not @shows(:trade_to(club)) => :needs_consent
+    :activate if not @is_hurt => :not_injured
+    :elect_free_agency if not @has(:free_agency) => :not_eligible
+    :elect_free_agency if @today >= @season().first => :in_season
+    else => none
   }
+}
+
+fn Model.demotion_objection(self, is_outright: Bool) -> Refusal? {
+  may_refuse = @has(:refuse_demotion) or (is_outright and @has(:refuse_outright))
+  lacks_consent = may_refuse and not @shows(:consent)
+  if is_outright and not @shows(:waivers) {
+    return if lacks_consent { :needs_waivers_and_consent } else { :needs_waivers }
+  }
+
+  if lacks_consent { :needs_consent } else { none }
 }
 
 fn Model.make(edit self, kind: Kind, club: Str) {
-  today = @diary.size
   if kind is :sign_major | :sign_minor | :trade {
-    if club != @club { @joined = today }
+    if club != @club { @service_elsewhere = @service() }
     @club = club
     @papers.clear()
+    if not @has(:refuse_trade) { _ = @reached.swap_remove(:refuse_trade) }
   }
 
-  if kind is :demote | :outright {
-    @papers.retain(((name, _)) => name is not "waivers" | "consent")
-  }
+  if kind is :demote | :outright { @papers.retain(((paper, _)) => paper is :trade_to(_)) }
 
   match kind {
-    :sign_major | :promote => @place = :up
-    :sign_minor | :outright => @place = :farm
-    :demote => @place = if @is_free_to_send_down() { :down } else { :farm }
-    :clear_waivers => @papers.push(("waivers", today + @rules.waiver_days))
-    :consent_demotion => @papers.push(("consent", today + @rules.consent_days))
-    :consent_trade => @papers.push((club, today + @rules.consent_days))
+    :sign_major | :promote => @level = :top
+    :sign_minor | :outright => @level = :minors
+    :demote => @level = if @is_free_to_send_down() { :optioned } else { :minors }
+    :clear_waivers => @papers.push((:waivers, @today + @rules.waiver_days))
+    :consent_demotion => @papers.push((:consent, @today + @rules.consent_days))
+    :consent_trade => @papers.push((:trade_to(club), @today + @rules.consent_days))
     :injure | :activate => @is_hurt = kind is :injure
     :release | :elect_free_agency => {
-      @place = :nowhere
+      @level = :unsigned
       @is_hurt = false
     }
     :trade => {}
   }
 }
 
-// Keeps him up until he has the right, and returns that day.
-fn Model.first_day_with(self, right: Right) -> Date {
-  var future = Model { ..self, place: :up }
-  while not future.has(right) { future.end_day() }
-  Date.from_day_number(future.diary.size)
-}
+fn Model.milestones(self) -> List<Milestone> {
+  rights = Right.all.filter(right => @rules.thresholds[Int(right)] is not none)
 
-fn expect_same(book: Book, model: Model) {
-  ann = report(book, "Ann", Date.from_day_number(model.diary.size))
-  expect ann.service == model.rules.service(model.service_before(model.diary.size))
-  expect ann.option_years_used == model.options_used()
-  for verdict in ann.moves {
-    expect (verdict.refusal is none) == model.allows(verdict.move, verdict.club else "Strangers")
+  // He's kept up until he has every right.
+  var future = Model { ..self, level: :top }
+  while not rights.all(right => future.has(right)) {
+    future.pass_to(max(future.today, future.season().first) + 1)
   }
 
-  for milestone in ann.rights {
-    expect milestone.is_held == model.has(milestone.right)
-    if not milestone.is_held and model.place is not :nowhere {
-      expect milestone.dates?.begins == model.first_day_with(milestone.right)
+  rights.map(right => {
+    is_held = @has(right)
+    dates = if is_held or @level is not :unsigned { future.dates(right) } else { none }
+    Milestone { right, is_held, dates }
+  })
+}
+
+fn Model.dates(self, right: Right) -> Dates? {
+  reached = try @reached.get(right)
+  Dates {
+    reached: Date.from_day_number(reached),
+    begins: Date.from_day_number(@began[right]),
+    is_estimate: reached >= @rules.seasons[@rules.listed].first,
+  }
+}
+
+fn Model.verdicts(self) -> List<Verdict> {
+  moves = Kind.all.filter(move => move is not :clear_waivers | :consent_demotion | :consent_trade)
+  var all = moves.map(move => Verdict { move, club: none, refusal: @objection(move, "Strangers") })
+  for (paper, _) in @papers {
+    if paper is :trade_to(club) and @has(:refuse_trade) and @objection(:trade, club) is none {
+      all.push_unique(Verdict { move: :trade, club, refusal: none })
     }
   }
+
+  all
 }
 
-test "a career agrees with the model" (rules: Rules, seed: u32) {
+fn Model.report(self, player: Str) -> Report {
+  lines = List.filled_by(@diary.size, position => {
+    SeasonLine { season: @rules.seasons[position].season(), tally: @tally(position) }
+  })
+
+  Report {
+    player,
+    date: Date.from_day_number(@today),
+    club: if @level is :unsigned { none } else { @club },
+    level: @level,
+    is_injured: @is_hurt,
+    service: @rules.service(@service()),
+    option_years_used: @options_used(),
+    option_years_left: @rules.option_years - @options_used(),
+    seasons: lines.filter(line => line.tally.top_days + line.tally.option_days > 0),
+    rights: @milestones(),
+    moves: @verdicts(),
+  }
+}
+
+// Returns the reason that the move is refused, or makes it.
+fn Model.record(edit self, move: Move) -> Refusal? {
+  refusal = @objection(move.kind, move.club else "")
+  if refusal is none { @make(move.kind, move.club else "") }
+  refusal
+}
+
+fn draw_move(edit rng: Rng, day: Int, player: Str) -> Move {
   // Extra promotions and demotions, and few releases, let a career run into every limit.
   kinds: List<Kind> = copy Kind.all + [:promote, :promote, :demote, :demote, :activate, :sign_major]
-  clubs = ["Owls", "Bats", "Cats"]
-  var rng = random.new(seed), book = Book.new(rules.league()), model = Model { rules }
-  while model.diary.size < 120 {
-    kind = kinds[rng.below(kinds.size)]
-    club = clubs[rng.below(3)]
-    date = Date.from_day_number(model.diary.size)
-    move = Move { date, player: "Ann", kind, club: if kind.names_club { club } else { none } }
-    if model.allows(kind, club) {
-      book.record(move)
-      model.make(kind, club)
-    } else {
-      expect book.record(move) fails
+  kind = kinds[rng.below(kinds.size)]
+  club = ["Owls", "Bats", "Cats"][rng.below(3)]
+  date = Date.from_day_number(day)
+  Move { date, player, kind, club: if kind.names_club { club } else { none } }
+}
+
+fn expect_same(book: Book, player: Str, model: Model) {
+  date = Date.from_day_number(model.today)
+  if model.rules.covers(model.today) {
+    expect report(book, player, date) == model.report(player)
+  } else {
+    expect report(book, player, date) fails Refusal.outside_calendar
+  }
+}
+
+// Returns the next position in a list of days, which now and then is after a long quiet stretch.
+fn next_stop(edit rng: Rng, position: Int) -> Int {
+  if rng.below(3) > 0 { return position }
+  position + (if rng.below(12) == 0 { rng.below(25) } else { 1 })
+}
+
+test "a career agrees with the model" (seed: u32) {
+  var rng = random.new(seed)
+  rules = draw_rules(edit rng)
+  days = rules.busy_days()
+  var book = Book.new(rules.league()), model = Model.new(rules), position = 0
+  while position < days.size {
+    if model.today < days[position] {
+      expect_same(book, "Ann", model)
+      model.pass_to(days[position])
+      expect_same(book, "Ann", model)
     }
 
-    if rng.below(3) == 0 {
-      for _ in 0..(if rng.below(12) == 0 { rng.below(25) } else { 1 }) { model.end_day() }
-      expect_same(book, model)
+    move = draw_move(edit rng, model.today, "Ann")
+    if model.record(move) is some(reason) {
+      expect book.record(move) fails refusal and refusal == reason
+    } else {
+      book.record(move)
     }
+
+    position = next_stop(edit rng, position)
   }
 }
