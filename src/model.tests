@@ -2,11 +2,11 @@
 // counts everything again from that. It calls nothing of the library's, and only builds its data.
 import random { Rng }
 import time { Date }
-import ./book { Book }
+import ./book { Book, replay }
 import ./counts { Tally }
 import ./league { League, Season, Service, Thresholds }
 import ./milestones { Dates, Milestone }
-import ./moves { Kind, Move, Refusal }
+import ./moves { Kind, Move, Name, Refusal }
 import ./player { Level }
 import ./report { Report, SeasonLine, Verdict, report }
 import ./rights { Right }
@@ -363,4 +363,49 @@ test "a career agrees with the model" (seed: u32) {
 
     position = next_stop(edit rng, position)
   }
+}
+
+// Ann, Bo and Cy have moves on the same days, and Di has none.
+const names: List<Text> = ["Ann", "Bo", "Cy", "Di"]
+
+// Returns a league's whole record, with its rows in no order.
+fn draw_record(edit rng: Rng, days: [Int]) -> List<Move> {
+  var moves = List<Move>(), position = 0
+  while position < days.size {
+    for player in names[..3] { moves.push(draw_move(edit rng, days[position], player)) }
+    position = next_stop(edit rng, position)
+  }
+
+  rng.shuffle(edit moves)
+  moves
+}
+
+test "a replay of several careers agrees with the model" (seed: u32, is_cut_off: Bool) {
+  var rng = random.new(seed)
+  rules = draw_rules(edit rng)
+
+  // With no cut-off, the record ends while the calendar can still report on it.
+  all_days = rules.busy_days().filter(day => is_cut_off or day < rules.seasons[rules.listed].first)
+  moves = draw_record(edit rng, all_days)
+  days = if is_cut_off { all_days[..1 + rng.below(all_days.size)] } else { all_days[..] }
+
+  var models = Map.of(names, name => (name, Model.new(rules)))
+  var refusals = List<(Size, Refusal)>(), signed = Set<Name>()
+  for day in days {
+    for name in names { models[name].pass_to(day) }
+    for position, move in moves {
+      if move.date.day_number() != day { continue }
+      match models[move.player].record(move) {
+        some(reason) => refusals.push((position, reason))
+        none => signed.add(move.player)
+      }
+    }
+  }
+
+  var refused = List<(Size, Refusal)>()
+  through = if is_cut_off { Date.from_day_number(days[days.size - 1]) } else { none }
+  book = replay(rules.league(), moves, through, (row, reason) => refused.push((row, reason)))
+  expect refused == refusals
+  expect Set.of(book.players.keys()) == signed
+  for name, model in models { expect_same(book, name, model) }
 }
