@@ -5,6 +5,7 @@ import time { Date }
 import ./counts { Counts }
 import ./league { Day, League, Season, Service }
 import ./moves { Kind, Name, Refusal }
+import ./passing_days { has_counted_days, has_opened, has_same_file }
 import ./rights { Right }
 
 pub type Level =
@@ -33,6 +34,9 @@ pub type Player {
   claim @counts.limits.option_days == @league.option_days
   claim @counts.limits.credits_short_options == @league.credits_short_options
   claim is_next_to_end(@league.seasons, @first_season + @counts.finished.size, @today)
+  claim if @level is :recalled {
+    not has_opened(@league.seasons, @first_season + @counts.finished.size, @today)
+  }
   // Nobody is kept down on option without an option year to pay for it.
   claim if @level is :optioned { @counts.has_option() }
   claim every method { @counts.service() >= (old @counts).service() }
@@ -98,6 +102,10 @@ pub fn Player.season_position(self) -> Size { @first_season + @counts.finished.s
 // Counts the days up to the start of `date`.
 pub fn Player.advance_to(edit self, date: Date) {
   claim if succeeds { @today == date.day_number() } else { identical(self, old self) }
+  claim fails == (not (old @league).covers(date) or date.day_number() < old @today)
+
+  // Each day of a season counts by his level, and no other day counts.
+  claim has_counted_days(old self, self) and has_same_file(old self, self)
 
   day = date.day_number()
   if not @league.covers(date) { fail Refusal.outside_calendar }
@@ -106,8 +114,11 @@ pub fn Player.advance_to(edit self, date: Date) {
   while @today < day {
     invariant @level == old @level or @level is :recalled | :top
     invariant @club == old @club
+    invariant has_counted_days(old self, self) and has_same_file(old self, self)
 
+    spec before = self
     @advance_within_season(day)
+    proof passing_days.stretches_add_up(old self, before, self)
   }
 }
 
@@ -117,7 +128,9 @@ fn Player.advance_within_season(edit self, day: Day) {
 
   claim old @today < @today <= day
   claim @level == old @level or @level is :recalled | :top
+  claim has_counted_days(old self, self) and has_same_file(old self, self)
 
+  proof passing_days.seasons_are_in_order(@league.seasons)
   season = @league.seasons.get(@season_position()) else {
     @today = day
     return
