@@ -2,6 +2,7 @@
 import time { Date }
 import ./league { League }
 import ./moves { Move, Name, Refusal }
+import ./passing_days { has_counted_days, has_same_calendar, has_same_file, stand_alike }
 import ./player { Player }
 
 pub type Book { league: Frozen<League>, pub readonly players: Map<Name, Player> = Map() }
@@ -11,6 +12,11 @@ pub fn Book.new(take league: League) -> Book { Book { league: Frozen.of(league) 
 // Returns a player as he stands at the start of `date`, after any moves of that day. It fails for a
 // date before his last move. Someone who has no moves is unsigned.
 pub fn Book.player_on(self, name: Str, date: Date) -> Player {
+  claim if succeeds { result.today == date.day_number() }
+  claim if succeeds and @players.get(name) is some(was) {
+    has_counted_days(was, result) and has_same_file(was, result)
+  }
+
   var player = @players.get(name) else return Player.new(@league, date)
   player.advance_to(date)
   player
@@ -30,6 +36,17 @@ pub fn Book.record(edit self, move: Move) {
     @players[move.player].counts == (old self).player_on(move.player, move.date).counts
   }
 
+  // On every later day, a trade has made no difference to his level or to either count.
+  claim if succeeds and move.kind is :trade {
+    every date: Date {
+      if @player_on(move.player, date) returns traded {
+        if (old self).player_on(move.player, date) returns kept { stand_alike(traded, kept) }
+      }
+    }
+  } by {
+    later_days_count_alike(old self, self, move.player)
+  }
+
   // He never loses service that he has earned.
   claim if (old @players).get(move.player) is some(was) {
     @players[move.player].counts.service() >= was.counts.service()
@@ -38,6 +55,26 @@ pub fn Book.record(edit self, move: Move) {
   var player = @player_on(move.player, move.date)
   player.make(move.kind, move.club)
   @players[move.player] = player
+}
+
+// If nothing but days has changed a player's level and counts, they're the same on any later day.
+proof fn later_days_count_alike(before: Book, after: Book, name: Name) {
+  require before.players.has(name), after.players.has(name)
+  require has_same_calendar(before.players[name], after.players[name])
+  require has_counted_days(before.players[name], after.players[name])
+
+  claim every date: Date {
+    if after.player_on(name, date) returns one {
+      if before.player_on(name, date) returns other { stand_alike(one, other) }
+    }
+  } by {
+    if after.player_on(name, date) returns one {
+      if before.player_on(name, date) returns other {
+        passing_days.stretches_add_up(before.players[name], after.players[name], one)
+        passing_days.days_count_one_way(before.players[name], one, other)
+      }
+    }
+  }
 }
 
 // Records the moves in order of date, and those of one day in the order given. It leaves out those

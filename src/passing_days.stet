@@ -62,10 +62,13 @@ spec fn tally_of(player: Player, position: Int) -> Tally {
   player.counts.finished.get(position - player.first_season) else Tally {}
 }
 
+pub spec fn has_same_calendar(one: Player, other: Player) -> Bool {
+  identical(one.league, other.league) and one.first_season == other.first_season
+}
+
 // Whether they differ in nothing but what the passing of days changes.
 pub spec fn has_same_file(player: Player, later: Player) -> Bool {
-  identical(later.league, player.league)
-    and later.first_season == player.first_season
+  has_same_calendar(player, later)
     and later.club == player.club
     and later.service_at_joining == player.service_at_joining
     and later.is_injured == player.is_injured
@@ -76,12 +79,31 @@ pub spec fn has_same_file(player: Player, later: Player) -> Bool {
 
 // Counting days in two stretches is counting them in one.
 pub proof fn stretches_add_up(start: Player, middle: Player, end: Player) {
-  require has_same_file(start, middle)
+  require has_same_calendar(start, middle)
   require has_counted_days(start, middle), has_counted_days(middle, end)
 
   claim has_counted_days(start, end)
 
   seasons_are_in_order(start.league.seasons)
+}
+
+// Whether they're at the same level, and every season has counted alike for them.
+pub spec fn stand_alike(one: Player, other: Player) -> Bool {
+  one.level == other.level
+    and one.counts.finished == other.counts.finished
+    and one.counts.current == other.counts.current
+    and one.counts.service() == other.counts.service()
+    and one.counts.options_used() == other.counts.options_used()
+}
+
+// The days leave no choice: two ways of counting them up to the same day agree.
+pub proof fn days_count_one_way(player: Player, one: Player, other: Player) {
+  require has_counted_days(player, one), has_counted_days(player, other), one.today == other.today
+  require has_same_calendar(player, one), has_same_calendar(player, other)
+
+  claim stand_alike(one, other)
+
+  seasons_are_in_order(player.league.seasons)
 }
 
 pub proof fn seasons_are_in_order(seasons: Calendar) {

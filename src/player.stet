@@ -2,10 +2,10 @@
 //
 // A move takes effect at the start of its day, so a day counts by where its last move left him.
 import time { Date }
-import ./counts { Counts }
+import ./counts { Counts, Tally }
 import ./league { Day, League, Season, Service }
 import ./moves { Kind, Name, Refusal }
-import ./passing_days { has_counted_days, has_opened, has_same_file }
+import ./passing_days { has_counted_days, has_opened, has_same_calendar, has_same_file }
 import ./rights { Right }
 
 pub type Level =
@@ -34,8 +34,11 @@ pub type Player {
   claim @counts.limits.option_days == @league.option_days
   claim @counts.limits.credits_short_options == @league.credits_short_options
   claim is_next_to_end(@league.seasons, @first_season + @counts.finished.size, @today)
-  claim if @level is :recalled {
-    not has_opened(@league.seasons, @first_season + @counts.finished.size, @today)
+  // Nothing counts for a season before it opens, and once it has, nobody is waiting for it.
+  claim if has_opened(@league.seasons, @first_season + @counts.finished.size, @today) {
+    @level is not :recalled
+  } else {
+    @counts.current == Tally {}
   }
   // Nobody is kept down on option without an option year to pay for it.
   claim if @level is :optioned { @counts.has_option() }
@@ -245,7 +248,8 @@ pub fn Player.make(edit self, kind: Kind, club: Name? = none) {
   claim if fails { identical(self, old self) }
 
   // Only the passing of days changes his counts.
-  claim @counts == old @counts and @today == old @today
+  claim @counts == old @counts and @today == old @today and has_same_calendar(old self, self)
+  claim if kind is :trade { @level == old @level }
 
   if @refusal(kind, club) is some(reason) { fail reason }
 
