@@ -274,6 +274,7 @@ pub fn Player.make(edit self, kind: Kind, club: Name? = none) {
     :release | :elect_free_agency => {
       @level = :unsigned
       @is_injured = false
+      @consented_to_trade_on.clear()
       @void_permissions()
     }
   }

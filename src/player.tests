@@ -219,6 +219,7 @@ test "consent to a trade doesn't outlast the contract that it was given under" {
   var player = signed("2010-04-01")
   player.at("2021-05-01", :consent_trade, "Bats")
   player.make(:release)
+  expect not player.has_consented_to_trade("Bats")
   player.make(:sign_major, "Owls")
   expect player.make(:trade, "Bats") fails Refusal.needs_consent
 }
