@@ -1,11 +1,13 @@
 // A league's players, built up from its moves.
 import time { Date }
 import ./league { League }
+import ./move_rules { has_made, is_newcomer }
 import ./moves { Move, Name, Refusal }
 import ./passing_days { has_counted_days, has_same_calendar, has_same_file, stand_alike }
 import ./player { Player }
 
 pub type Book { league: Frozen<League>, pub readonly players: Map<Name, Player> = Map() }
+  claim every _, player in @players { identical(player.league, @league) }
 
 pub fn Book.new(take league: League) -> Book { Book { league: Frozen.of(league) } }
 
@@ -16,6 +18,8 @@ pub fn Book.player_on(self, name: Str, date: Date) -> Player {
   claim if succeeds and @players.get(name) is some(was) {
     has_counted_days(was, result) and has_same_file(was, result)
   }
+
+  claim if succeeds and not @players.has(name) { is_newcomer(result) }
 
   var player = @players.get(name) else return Player.new(@league, date)
   player.advance_to(date)
@@ -28,6 +32,12 @@ pub fn Book.record(edit self, move: Move) {
   claim if fails { identical(self, old self) }
   claim every other: Name {
     other == move.player or identical(@players.get(other), (old @players).get(other))
+  }
+
+  // The move does just what its kind says, to the player as he stands on its day.
+  claim if succeeds {
+    was = (old self).player_on(move.player, move.date)
+    has_made(was, move.kind, move.club, @players[move.player])
   }
 
   // A move, such as a trade, leaves him with just the counts that he'd have had that day without

@@ -95,6 +95,7 @@ pub fn Counts.add_option_days(edit self, days: Size) {
   proved require @has_option()
 
   claim @current.option_days == old @current.option_days + days
+  claim @current.top_days == old @current.top_days
   claim @has_option() and @service() == (old self).service() and @finished == old @finished
 
   @current.option_days += days
@@ -106,6 +107,11 @@ pub fn Counts.add_option_days(edit self, days: Size) {
 pub fn Counts.finish_season(edit self, last: Day) {
   claim @finished.size == (old @finished).size + 1 and @current == Tally {}
   claim @options_used() == (old self).options_used()
+
+  // The season's days are filed as they were counted, and earlier seasons are left alone.
+  claim @finished[..(old @finished).size] == old @finished
+  claim @finished[@finished.size - 1].top_days == old @current.top_days
+  claim @finished[@finished.size - 1].option_days == old @current.option_days
 
   if @limits.credits_short_options and not @current.used_option {
     earned = min(@current.option_days, @limits.days_per_year - @current.service)

@@ -4,6 +4,7 @@
 import time { Date }
 import ./counts { Counts, Tally }
 import ./league { Day, League, Season, Service }
+import ./move_rules { has_made, is_newcomer }
 import ./moves { Kind, Name, Refusal }
 import ./passing_days { has_counted_days, has_opened, has_same_calendar, has_same_file }
 import ./rights { Right }
@@ -45,6 +46,20 @@ pub type Player {
   claim every method { @counts.service() >= (old @counts).service() }
   claim every method { is_fair_demotion(old self, @level) }
   claim every method { is_fair_transfer(old self, @club) }
+  // No paper is dated in the future, outlasts his contract, or is left over from a demotion.
+  claim (@cleared_waivers_on else @today) <= @today
+  claim (@consented_to_demotion_on else @today) <= @today
+  claim every _, day in @consented_to_trade_on { day <= @today }
+  claim if @level is :unsigned {
+    @cleared_waivers_on is none
+      and @consented_to_demotion_on is none
+      and @consented_to_trade_on.is_empty()
+  }
+  claim every method {
+    if is_sent_down(old @level, @level) {
+      @cleared_waivers_on is none and @consented_to_demotion_on is none
+    }
+  }
 
 // Whether the seasons before this position are just those that ended before today.
 spec fn is_next_to_end(seasons: [Season], position: Int, today: Int) -> Bool {
@@ -53,19 +68,22 @@ spec fn is_next_to_end(seasons: [Season], position: Int, today: Int) -> Bool {
     and (position == seasons.size or today <= seasons[position].last.day_number())
 }
 
+spec fn is_sent_down(from: Level, to: Level) -> Bool {
+  from is :top | :recalled | :optioned and to is :optioned | :minors and from != to
+}
+
 // What the record has to show for a player to end up at this level. It's written from the league's
 // own numbers, and shares nothing with `refusal`.
 spec fn is_fair_demotion(player: Player, level: Level) -> Bool {
   league = player.league
-  was_on_roster = player.level is :top | :recalled | :optioned
-  is_sent_down = was_on_roster and level != player.level and level is :optioned | :minors
   has_waivers = is_recent(player.cleared_waivers_on, player.today, league.waiver_days)
   has_consent = is_recent(player.consented_to_demotion_on, player.today, league.consent_days)
   service = player.counts.service()
   may_refuse = meets(service, league.rights.refuse_demotion, league.days_per_year)
     or (level is :minors and meets(service, league.rights.refuse_outright, league.days_per_year))
 
-  not is_sent_down or ((level is :optioned or has_waivers) and (has_consent or not may_refuse))
+  not is_sent_down(player.level, level)
+    or ((level is :optioned or has_waivers) and (has_consent or not may_refuse))
 }
 
 // What the record has to show for a player who is under contract to end up with this club.
@@ -91,6 +109,8 @@ spec fn meets(days: Int, threshold: Service?, days_per_year: Int) -> Bool {
 
 // A player with no record yet.
 pub fn Player.new(take league: Frozen<League>, date: Date) -> Player {
+  claim if succeeds { is_newcomer(result) and result.today == date.day_number() }
+
   if not league.covers(date) { fail Refusal.outside_calendar }
 
   today = date.day_number()
@@ -250,6 +270,7 @@ pub fn Player.make(edit self, kind: Kind, club: Name? = none) {
   // Only the passing of days changes his counts.
   claim @counts == old @counts and @today == old @today and has_same_calendar(old self, self)
   claim if kind is :trade { @level == old @level }
+  claim if succeeds { has_made(old self, kind, club, self) }
 
   if @refusal(kind, club) is some(reason) { fail reason }
 
@@ -272,10 +293,10 @@ pub fn Player.make(edit self, kind: Kind, club: Name? = none) {
     :injure => @is_injured = true
     :activate => @is_injured = false
     :release | :elect_free_agency => {
-      @level = :unsigned
-      @is_injured = false
       @consented_to_trade_on.clear()
       @void_permissions()
+      @level = :unsigned
+      @is_injured = false
     }
   }
 }
