@@ -1,7 +1,7 @@
 // A league's players, built up from its moves.
 import time { Date }
 import ./league { League }
-import ./move_rules { has_made, is_newcomer }
+import ./move_rules { has_made, is_allowed, is_newcomer }
 import ./moves { Move, Name, Refusal }
 import ./passing_days { has_counted_days, has_same_calendar, has_same_file, stand_alike }
 import ./player { Player }
@@ -11,9 +11,15 @@ pub type Book { league: Frozen<League>, pub readonly players: Map<Name, Player> 
 
 pub fn Book.new(take league: League) -> Book { Book { league: Frozen.of(league) } }
 
+// Whether the calendar covers this date, and none of his moves is later.
+pub spec fn Book.can_reach(self, name: Str, date: Date) -> Bool {
+  @league.covers(date) and not (@players.get(name) is some(was) and date.day_number() < was.today)
+}
+
 // Returns a player as he stands at the start of `date`, after any moves of that day. It fails for a
 // date before his last move. Someone who has no moves is unsigned.
 pub fn Book.player_on(self, name: Str, date: Date) -> Player {
+  claim succeeds == @can_reach(name, date)
   claim if succeeds { result.today == date.day_number() }
   claim if succeeds and @players.get(name) is some(was) {
     has_counted_days(was, result) and has_same_file(was, result)
@@ -29,6 +35,12 @@ pub fn Book.player_on(self, name: Str, date: Date) -> Player {
 // Adds a move, or fails with the reason that it's refused. Each player's moves have to come in
 // order of date.
 pub fn Book.record(edit self, move: Move) {
+  // It's accepted if the rules allow it on its day, and otherwise refused.
+  claim if (old self).player_on(move.player, move.date) returns was {
+    succeeds == is_allowed(was, move.kind, move.club)
+  }
+
+  claim if not (old self).can_reach(move.player, move.date) { fails }
   claim if fails { identical(self, old self) }
   claim every other: Name {
     other == move.player or identical(@players.get(other), (old @players).get(other))

@@ -91,6 +91,8 @@ pub fn League.season_or_estimate(self, position: Size) -> Season? {
 // Whether days can be counted up to this date. They can't once a season that the calendar doesn't
 // list might be under way, since its service would be missed without a word.
 pub fn League.covers(self, date: Date) -> Bool {
+  claim if @seasons[0].first <= date <= @seasons[@seasons.size - 1].last { result }
+
   // A very long season overlaps the estimates beside it, and what's listed comes first.
   if @seasons[0].first <= date <= @seasons[@seasons.size - 1].last { return true }
 

@@ -1,9 +1,11 @@
-// What each move does to a player's file. It's written field by field, shares nothing with
-// `Player.make`, and is only for claims.
+// When each move is allowed, and what it does to a player's file. It's written from the league's
+// own numbers, shares nothing with `Player.refusal` or `Player.make`, and is only for claims.
 import ./counts { Tally }
+import ./league { Day, Service }
 import ./moves { Kind, Name }
-import ./passing_days { has_same_calendar }
+import ./passing_days { has_opened, has_same_calendar, season_of }
 import ./player { Level, Player }
+import ./rights { Right }
 
 // Whether he has no club, no counts and no paperwork.
 pub spec fn is_newcomer(player: Player) -> Bool {
@@ -16,10 +18,63 @@ pub spec fn is_newcomer(player: Player) -> Bool {
     and has_no_paperwork(player)
 }
 
-pub spec fn has_no_paperwork(player: Player) -> Bool {
+spec fn has_no_paperwork(player: Player) -> Bool {
   player.cleared_waivers_on is none
     and player.consented_to_demotion_on is none
     and player.consented_to_trade_on.is_empty()
+}
+
+pub spec fn is_allowed(player: Player, kind: Kind, club: Name?) -> Bool {
+  is_signed = player.level is not :unsigned
+  is_in_season = has_opened(player.league.seasons, season_of(player), player.today + 1)
+  match kind {
+    :sign_major | :sign_minor => not is_signed
+    :promote => player.level is :minors | :optioned | :recalled
+    :demote => player.level is :top | :recalled and may_go_down(player, not can_be_optioned(player))
+    :outright => player.level is :top | :recalled | :optioned and may_go_down(player, true)
+    :trade => is_signed and club != player.club and may_be_traded(player, club)
+    :consent_trade => is_signed and club != player.club
+    :injure => is_signed and not player.is_injured
+    :activate => is_signed and player.is_injured
+    :elect_free_agency => is_signed and holds(player, :free_agency) and not is_in_season
+    :clear_waivers | :consent_demotion | :release => is_signed
+  }
+}
+
+spec fn may_go_down(player: Player, is_outright: Bool) -> Bool {
+  has_waivers = is_recent(player.cleared_waivers_on, player.today, player.league.waiver_days)
+  has_consent = is_recent(player.consented_to_demotion_on, player.today, player.league.consent_days)
+  may_refuse = holds(player, :refuse_demotion) or (is_outright and holds(player, :refuse_outright))
+  not player.is_injured and (has_waivers or not is_outright) and (has_consent or not may_refuse)
+}
+
+spec fn may_be_traded(player: Player, club: Name?) -> Bool {
+  has_consent = club is some(name)
+    and is_recent(player.consented_to_trade_on.get(name), player.today, player.league.consent_days)
+  has_consent or not holds(player, :refuse_trade)
+}
+
+pub spec fn holds(player: Player, right: Right) -> Bool {
+  rights = player.league.rights
+  year = player.league.days_per_year
+  last_winter = player.counts.finished.sum(tally => tally.service)
+  now = last_winter + player.counts.current.service
+  match right {
+    :arbitration => meets(last_winter, rights.arbitration, year)
+    :free_agency => meets(last_winter, rights.free_agency, year)
+    :refuse_outright => meets(now, rights.refuse_outright, year)
+    :refuse_demotion => meets(now, rights.refuse_demotion, year)
+    :refuse_trade => meets(now, rights.refuse_trade, year)
+      and meets(now - player.service_at_joining, rights.refuse_trade_with_club, year)
+  }
+}
+
+pub spec fn is_recent(day: Day?, today: Int, lasts: Int) -> Bool {
+  day is some(first) and today < first + lasts
+}
+
+pub spec fn meets(days: Int, threshold: Service?, days_per_year: Int) -> Bool {
+  threshold is some(service) and days >= service.years * days_per_year + service.days
 }
 
 // Whether `after` is just what this move makes of `before`.

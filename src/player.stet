@@ -3,8 +3,8 @@
 // A move takes effect at the start of its day, so a day counts by where its last move left him.
 import time { Date }
 import ./counts { Counts, Tally }
-import ./league { Day, League, Season, Service }
-import ./move_rules { has_made, is_newcomer }
+import ./league { Day, League, Season }
+import ./move_rules { has_made, holds, is_allowed, is_newcomer, is_recent, meets }
 import ./moves { Kind, Name, Refusal }
 import ./passing_days { has_counted_days, has_opened, has_same_calendar, has_same_file }
 import ./rights { Right }
@@ -41,6 +41,7 @@ pub type Player {
   } else {
     @counts.current == Tally {}
   }
+  claim @service_at_joining <= @counts.service()
   // Nobody is kept down on option without an option year to pay for it.
   claim if @level is :optioned { @counts.has_option() }
   claim every method { @counts.service() >= (old @counts).service() }
@@ -99,16 +100,9 @@ spec fn is_fair_transfer(player: Player, club: Name?) -> Bool {
   player.level is :unsigned or club == player.club or has_consent or not may_refuse
 }
 
-spec fn is_recent(day: Day?, today: Int, lasts: Int) -> Bool {
-  day is some(first) and today < first + lasts
-}
-
-spec fn meets(days: Int, threshold: Service?, days_per_year: Int) -> Bool {
-  threshold is some(service) and days >= service.years * days_per_year + service.days
-}
-
 // A player with no record yet.
 pub fn Player.new(take league: Frozen<League>, date: Date) -> Player {
+  claim succeeds == league.covers(date)
   claim if succeeds { is_newcomer(result) and result.today == date.day_number() }
 
   if not league.covers(date) { fail Refusal.outside_calendar }
@@ -196,6 +190,8 @@ pub fn Player.service_needed(self, right: Right) -> Int? {
 }
 
 pub fn Player.has_right(self, right: Right) -> Bool {
+  claim result == holds(self, right)
+
   service = if right.waits_for_winter { @counts.finished_service } else { @counts.service() }
   @service_needed(right) is some(needed) and service >= needed
 }
@@ -231,6 +227,8 @@ fn Player.trade_refusal(self, club: Name?) -> Refusal? {
 // Says why this move can't be made today, or returns none if it can. With no `club`, a move that
 // names one is judged for a club that his record has nothing to do with.
 pub fn Player.refusal(self, kind: Kind, club: Name? = none) -> Refusal? {
+  claim (result is none) == is_allowed(self, kind, club)
+
   if @level is :unsigned {
     return if kind is :sign_major | :sign_minor { none } else { :unsigned }
   }
