@@ -17,6 +17,8 @@ pub data Milestone { right: Right, is_held: Bool, dates: Dates? }
 
 // Returns one milestone for each right that the league has.
 pub fn milestones(player: Player) -> List<Milestone> {
+  claim every milestone in result { milestone.is_held == player.has_right(milestone.right) }
+
   Right.all.filter_map(right => {
     needed = try player.service_needed(right)
     is_held = player.has_right(right)

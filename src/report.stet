@@ -5,7 +5,8 @@ import ./book { Book }
 import ./counts { Tally }
 import ./league { Season, Service }
 import ./milestones { Milestone, milestones }
-import ./moves { Kind, Name, Refusal }
+import ./move_rules { holds, is_allowed }
+import ./moves { Kind, Move, Name, Refusal }
 import ./player { Level, Player }
 
 pub data SeasonLine { season: Season, tally: Tally }
@@ -32,6 +33,25 @@ pub Report is Json
 
 // Reports on a player at the start of `date`, after any moves of that day.
 pub fn report(book: Book, name: Name, date: Date) -> Report {
+  claim succeeds == book.can_reach(name, date)
+  claim if succeeds { shows_counts(result, book.player_on(name, date)) }
+  claim if succeeds {
+    every milestone in result.rights {
+      milestone.is_held == holds(book.player_on(name, date), milestone.right)
+    }
+  }
+
+  // A move that's shown as permitted is one that `Book.record` accepts that day.
+  claim if succeeds {
+    every verdict in result.moves {
+      every move: Move {
+        if permits(result, verdict, move) {
+          is_allowed(book.player_on(name, date), move.kind, move.club)
+        }
+      }
+    }
+  }
+
   player = book.player_on(name, date)
   Report {
     player: name,
@@ -48,6 +68,24 @@ pub fn report(book: Book, name: Name, date: Date) -> Report {
   }
 }
 
+spec fn shows_counts(report: Report, player: Player) -> Bool {
+  year = player.league.days_per_year
+  tallies = player.counts.finished + [player.counts.current]
+  report.level == player.level
+    and report.service.days < year
+    and report.service.years * year + report.service.days == tallies.sum(tally => tally.service)
+    and report.option_years_used == tallies.count(tally => tally.used_option)
+    and report.option_years_used + report.option_years_left == player.league.option_years
+}
+
+// Whether this line of a report tells its reader that he may make the move.
+spec fn permits(report: Report, verdict: Verdict, move: Move) -> Bool {
+  is_new_club = move.club is none or move.club != report.club
+  verdict.refusal is none
+    and verdict.move == move.kind
+    and (if verdict.club is none { is_new_club } else { move.club == verdict.club })
+}
+
 fn season_lines(player: Player) -> List<SeasonLine> {
   var lines = List<SeasonLine>()
   for index, tally in player.counts.finished + [player.counts.current] {
@@ -62,6 +100,11 @@ fn verdicts(player: Player) -> List<Verdict> {
   // Each verdict is the one that the move itself would get.
   claim every verdict in result {
     verdict.refusal == player.refusal(verdict.move, verdict.club)
+  }
+
+  // No move but paperwork is left out.
+  claim every move: Kind {
+    move.is_paperwork or result.any(verdict => verdict.move == move)
   }
 
   var all = List<Verdict>()
