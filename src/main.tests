@@ -152,3 +152,41 @@ test "there's no report for an unknown player, or a day past the calendar" with 
       == bad_input("the league's calendar doesn't reach 2028-03-25")
   })
 }
+
+test "roster shows a released player, and a demotion that's permitted" with scenarios {
+  expected = """
+    Player       Club  Level     Service  Options left  Demotion   Free agency
+    Al           -     unsigned    0.010             3  -          -
+    Bo           Owls  top         0.030             3  permitted  from 2021-10-04
+    Walt Okafor  Owls  top         0.087             3  permitted  from 2020-09-28
+
+    """
+  with_demo(() => {
+    add_moves(
+      "2015-06-01,Al,sign_major,Owls\n2015-06-11,Al,release,\n2015-06-01,Bo,sign_major,Owls\n"
+    )
+    expect run_command("roster league moves --on 2015-07-01") == CommandResult { stdout: expected }
+  })
+}
+
+test "player names the club that a veteran has agreed to go to" with scenarios {
+  with_demo(() => {
+    write_file(
+      "moves",
+      "date,player,move,club\n2015-01-12,Al,sign_major,Owls\n2026-06-29,Al,consent_trade,Herons\n",
+    )
+    lines = run_command("player league moves Al --on 2026-07-01").stdout
+      .lines()
+      .map(line => line.words().list().join(" "))
+    expect lines.has("trade no: he has to consent first")
+    expect lines.has("trade to Herons permitted")
+  })
+}
+
+test "a command line that makes no sense stops the run" with scenarios {
+  arguments = each("", "roster league moves", "roster league moves --on 2026-02-30")
+  with_demo(() => {
+    CommandResult { exit_code, stdout, .. } = run_command(arguments)
+    expect (exit_code, stdout) == (2, "")
+  })
+}

@@ -1,5 +1,6 @@
+import random
 import ./fixtures { date, majors, signed, years }
-import ./league { League, Season, Thresholds }
+import ./league { League, Season, Service, Thresholds }
 
 fn milestone(player: Player, right: Right) -> Milestone {
   milestones(player).first_where(each => each.right == right) else panic("the league has it")
@@ -67,4 +68,33 @@ test "the longest season can be repeated, though its estimates overlap" {
   seasons = [Season { first: date("2024-01-01"), last: date("2024-12-31") }]
   player = signed("2024-01-01", league: League { ..majors(), seasons, days_per_year: 366 })
   expect milestone(player, :arbitration).dates?.reached == date("2027-01-02")
+}
+
+// The model's seasons are a few days long, so this tries seasons of up to a whole year.
+test "a player who stays up gains each right on the day that was projected" (seed: u32) {
+  var rng = random.new(seed), seasons = List<Season>(), day = 19_000
+  for _ in 0..12 {
+    last = day + (if rng.below(4) == 0 { 365 } else { 120 + rng.below(246) })
+    seasons.push(Season { first: Date.from_day_number(day), last: Date.from_day_number(last) })
+    day = last + 1 + rng.below(200)
+  }
+
+  days_per_year = 100 + rng.below(267)
+  threshold = Service { years: 2, days: rng.below(days_per_year) }
+  rights = Thresholds { free_agency: threshold, refuse_demotion: threshold }
+  league = League { ..majors(), days_per_year, rights, seasons }
+
+  // He's first sent down, for a stay that may be short enough to be credited.
+  var player = signed("{seasons[0].first}", :sign_major, league)
+  player.advance_to(Date.from_day_number(player.today + rng.below(150)))
+  player.make(:demote)
+  player.advance_to(Date.from_day_number(player.today + rng.below(40)))
+
+  right = each(Right.free_agency, Right.refuse_demotion)
+  projected = milestone(player, right).dates else panic("twelve seasons are enough")
+  if player.level is not :top { player.make(:promote) }
+  player.advance_to(Date.from_day_number(projected.begins.day_number() - 1))
+  expect not player.has_right(right)
+  player.advance_to(projected.begins)
+  expect milestone(player, right) == Milestone { right, is_held: true, dates: projected }
 }
