@@ -52,6 +52,20 @@ pub fn report(book: Book, name: Name, date: Date) -> Report {
     }
   }
 
+  // Every move but paperwork has a line, and no line refuses a move that's allowed.
+  claim if succeeds {
+    every move: Kind {
+      move.is_paperwork or result.moves.any(verdict => verdict.move == move)
+    }
+  }
+
+  claim if succeeds {
+    every verdict in result.moves {
+      verdict.refusal is none
+        or not is_allowed(book.player_on(name, date), verdict.move, verdict.club)
+    }
+  }
+
   player = book.player_on(name, date)
   Report {
     player: name,
