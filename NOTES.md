@@ -11,6 +11,10 @@ SPEC.md is a brief, so these were decided by the way that Major League Baseball 
 3. **When do rights begin?** Arbitration and free agency begin on the day after the season in which
    the service is reached. The rights to refuse a move begin on the day after it's reached.
 4. **What follows a refused move?** It's reported and left out, and the replay goes on without it.
+5. **What lies beyond the calendar of a league that plays several seasons a year?** Only its nearest
+   season is repeated, once a year. So if it lists a spring and an autumn season, projections run
+   late, and a report in the next, unlisted spring is given without that spring's service. Such a
+   league has to list its seasons ahead.
 
 ## Rules that must always hold
 1. A player never earns more than a full year's service in one season.

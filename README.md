@@ -80,18 +80,41 @@ fn can_demote(league_json: Str, signed: Date, today: Date) -> Bool {
 
 ## What's proved, and what's tested
 Proved, for any league and any moves:
-- No season earns a player more than a full year's service, and his service never goes down.
-- A season uses at most one of his option years, and he never uses more than the league allows. He is
-  never on option without an option year to cover it.
-- A trade, like any move, leaves him with exactly the counts that he'd have had that day without it,
-  and changes no other player.
-- Nobody is sent down outright without unexpired waivers on file. Nobody who may refuse a demotion or
-  a trade undergoes it without unexpired consent on file.
-- A refused move changes nothing.
+- **Days.** Each day of a listed season counts once, by the player's level: toward service at the top
+  level, hurt or not, and toward an option year on option. No other day counts, apart from the credit
+  for a short option.
+- **Service.** No season earns him more than a full year, and his service never goes down.
+- **Options.** A season uses at most one of his option years, and he never uses more than the league
+  allows. He is never on option without an option year to cover it.
+- **Trades.** A trade leaves him at his level. On that day and every later one until his next move,
+  he has exactly the counts that he'd have had without it.
+- **Waivers and consent.** Nobody is sent down outright without unexpired waivers on file. Nobody who
+  may refuse a demotion or a trade undergoes it without unexpired consent on file. Each paper gets on
+  file only by its own move, dated that day. A demotion spends the waivers and the consent to it, and
+  a trade or the end of a contract voids every paper. His time with a club starts again only when he
+  joins a different one.
+- **Moves.** On a date that the calendar covers, and that isn't before his last move, a move is
+  accepted exactly when the rules allow it. It changes no other player, and a refused move changes
+  nothing.
+- **Replays.** A replay tries each move up to its cut-off once, by date and then in the order given.
+  Its caller hears of just the refused ones, in that order.
+- **Reports.** A report has his level, service and option years, and says truly whether he holds each
+  right that it lists. It has a line for every move but paperwork, and shows a move as permitted
+  exactly when it would be accepted that day.
 
-Only tested, by examples and against a day-by-day model of generated leagues and careers:
-- Which days count toward service, option years and time with a club.
-- That waivers and consent get on file only by their moves, and are spent by use.
-- That a legal move is accepted, and that reports show the right counts, moves and dates.
+The rules that the proofs hold the code to are written out in
+[src/passing_days.stet](src/passing_days.stet) and [src/move_rules.stet](src/move_rules.stet). The
+proofs begin with a league and moves that have been read, and end at the report's data. They're about
+calls that return, so they don't rule out a panic. Those about `replay` are for the callback that the
+command passes, and `stet prove` checks them again for one that you add.
 
-Reading the files and printing are tested by examples. A million moves take about 1.5 s and 200 MB.
+Only tested, by examples and against a day-by-day model of generated leagues with several players:
+- The dates that rights are reached and begin, past or projected.
+- How far the calendar reaches before its first season and after its last. That it covers every date
+  in between is proved.
+- Which reason a refusal gives.
+- The rest of a report: his club, his injury, its season lines, and which rights and clubs it lists.
+
+Checked as the files are read: that a league's numbers and calendar make sense, and that a move has a
+club just when it needs one. Reading the files, printing and the exit codes are tested by examples. A
+million moves take about 1.5 s and 200 MB.
