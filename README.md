@@ -99,8 +99,9 @@ Proved, for any league and any moves:
 - **Replays.** A replay tries each move up to its cut-off once, by date and then in the order given.
   Its caller hears of just the refused ones, in that order.
 - **Reports.** A report has his level, service and option years, and says truly whether he holds each
-  right that it lists. It has a line for every move but paperwork, and shows a move as permitted
-  exactly when it would be accepted that day.
+  right that it lists. It has a line for every move but paperwork. A move that it shows as permitted
+  would be accepted that day, and it refuses none that would be. A trade's general line is about a
+  club that he hasn't agreed to.
 
 The rules that the proofs hold the code to are written out in
 [src/passing_days.stet](src/passing_days.stet) and [src/move_rules.stet](src/move_rules.stet). The
