@@ -11,10 +11,10 @@ SPEC.md is a brief, so these were decided by the way that Major League Baseball 
 3. **When do rights begin?** Arbitration and free agency begin on the day after the season in which
    the service is reached. The rights to refuse a move begin on the day after it's reached.
 4. **What follows a refused move?** It's reported and left out, and the replay goes on without it.
-5. **What lies beyond the calendar of a league that plays several seasons a year?** Only its nearest
-   season is repeated, once a year. So if it lists a spring and an autumn season, projections run
-   late, and a report in the next, unlisted spring is given without that spring's service. Such a
-   league has to list its seasons ahead.
+5. **May a report be dated after the calendar's last day?** Here it may, until the next season is
+   estimated to open, so that winter reports work. If that season really opens earlier, its first
+   days are missed without a word: after a season that opened in July, a report next June has none of
+   that spring's service. The alternative is to refuse until the next season is listed.
 
 ## Rules that must always hold
 1. A player never earns more than a full year's service in one season.
@@ -44,5 +44,6 @@ SPEC.md is a brief, so these were decided by the way that Major League Baseball 
 - Free agency can be elected only between seasons. Arbitration is still shown as held after it.
 - An unsigned player keeps his counts, and has no projected dates.
 - A season lasts at most 366 days, and a year that's missing between two listed seasons wasn't played.
-- Seasons outside the calendar are estimated to repeat its nearest one. A move or a report is refused
-  if it's dated during or beyond such a season, since service might be missed.
+- Seasons outside the calendar are estimated to repeat those of its nearest twelve months, so a league
+  that plays several a year has to list a whole year's. A move or a report is refused if it's dated
+  during or beyond such a season, since service might be missed.

@@ -81,11 +81,33 @@ fn Season.years_later(self, years: Int) -> Season? {
   Season { first, last: try first.plus_days(time.days_between(@first, @last)) }
 }
 
-// Returns the season at this position. Past the end of the calendar it's an estimate, which opens
-// on the same date as the last listed season, and is as long.
-pub fn League.season_or_estimate(self, position: Size) -> Season? {
+// The seasons that open in the calendar's last twelve months, or else just its last one.
+fn League.last_year(self) -> [Season] {
   last = @seasons.size - 1
-  if position <= last { @seasons[position] } else { @seasons[last].years_later(position - last) }
+  year_ago = @seasons[last].last.plus_months(-12) else return @seasons[..]
+  @seasons[@seasons[..last].partition_point(season => season.first <= year_ago)..]
+}
+
+// The seasons that end in the calendar's first twelve months, or else just its first one.
+fn League.first_year(self) -> [Season] {
+  year_on = @seasons[0].first.plus_months(12) else return @seasons[..]
+  @seasons[..1 + @seasons[1..].partition_point(season => season.last < year_on)]
+}
+
+// Returns the season at this position. Past the end of the calendar it's an estimate: each season
+// of the last year opens again on the same date every year, and is as long.
+pub fn League.season_or_estimate(self, position: Size) -> Season? {
+  if position < @seasons.size { return @seasons[position] }
+
+  repeated = @last_year()
+  beyond = position - @seasons.size
+  repeated[beyond % repeated.size].years_later(1 + beyond / repeated.size)
+}
+
+// Estimates the season that came before the calendar's first.
+fn League.season_before(self) -> Season? {
+  repeated = @first_year()
+  repeated[repeated.size - 1].years_later(-1)
 }
 
 // Whether days can be counted up to this date. They can't once a season that the calendar doesn't
@@ -96,7 +118,7 @@ pub fn League.covers(self, date: Date) -> Bool {
   // A very long season overlaps the estimates beside it, and what's listed comes first.
   if @seasons[0].first <= date <= @seasons[@seasons.size - 1].last { return true }
 
-  if @seasons[0].years_later(-1) is some(before) and date <= before.last { return false }
+  if @season_before() is some(before) and date <= before.last { return false }
   if @season_or_estimate(@seasons.size) is some(after) and date >= after.first { return false }
   true
 }

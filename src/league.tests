@@ -38,6 +38,16 @@ test "seasons past the calendar repeat its last one, until the year 9999" {
   expect majors().season_or_estimate(7990) is none
 }
 
+test "a season that opens a little earlier each year is still the only one of its year" {
+  seasons = [
+    Season { first: date("2025-03-27"), last: date("2025-09-28") },
+    Season { first: date("2026-03-26"), last: date("2026-09-27") },
+  ]
+  league = League { ..majors(), seasons }
+  expect league.season_or_estimate(2)?.first == date("2027-03-26")
+  expect league.covers(date("2024-09-29")) and league.covers(date("2027-03-25"))
+}
+
 test "the calendar covers the winters at each end, and no more" {
   expect not majors().covers(date("2009-09-30"))
   expect majors().covers(date("2009-10-01"))

@@ -50,8 +50,11 @@ fn project(player: Player, needed: Int) -> Day? {
   var next_day: Int = player.today
   while counts.service() < needed {
     season = try player.league.season_or_estimate(position)
+    first = max(next_day, season.first.day_number())
     last = season.last.day_number()
-    counts.add_top_days(max(next_day, season.first.day_number()), last)
+
+    // A leap day can make two estimates overlap, and leave a one-day season no day of its own.
+    if first <= last { counts.add_top_days(first, last) }
     counts.finish_season(last)
     next_day = last + 1
     position += 1

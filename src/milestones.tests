@@ -70,6 +70,15 @@ test "the longest season can be repeated, though its estimates overlap" {
   expect milestone(player, :arbitration).dates?.reached == date("2027-01-02")
 }
 
+test "a day that two estimates share is counted once" {
+  seasons = [
+    Season { first: date("2024-02-28"), last: date("2024-02-29") },
+    Season { first: date("2024-03-01"), last: date("2024-03-01") },
+  ]
+  player = signed("2024-01-01", league: League { ..majors(), seasons, days_per_year: 2 })
+  expect milestone(player, :arbitration).dates?.reached == date("2026-02-28")
+}
+
 // The model's seasons are a few days long, so this tries seasons of up to a whole year.
 test "a player who stays up gains each right on the day that was projected" (seed: u32) {
   var rng = random.new(seed), seasons = List<Season>(), day = 19_000

@@ -23,6 +23,7 @@ data Rules {
   with_club: Int,
   seasons: List<Span>,  // those that are listed, and then enough estimates to earn any right
   listed: Int,
+  earlier: Span,  // the estimate of the season before the first
 }
 
 data Span { first: Int, last: Int }
@@ -47,7 +48,14 @@ fn draw_rules(edit rng: Rng) -> Rules {
     day = last + 1 + (if rng.below(20) == 0 { 400 } else { rng.below(5) })
   }
 
-  for years in 1..=32 { seasons.push(seasons[listed - 1].years_later(years)) }
+  // An estimate is a listed season, moved by whole years to where it's off the calendar.
+  (start, end) = (seasons[0].first, seasons[listed - 1].last)
+  earlier = seasons.map(span => span.years_later(-1)).last_where(span => span.last < start)
+    else panic("the first season is short")
+  repeated = seasons.filter(span => span.years_later(1).first > end)
+  for years in 1..=32 {
+    seasons.extend(repeated.map(span => span.years_later(years)))
+  }
 
   Rules {
     year: 1 + rng.below(8),
@@ -60,6 +68,7 @@ fn draw_rules(edit rng: Rng) -> Rules {
     with_club: if rng.below(4) == 0 { 0 } else { 1 + rng.below(9) },
     seasons,
     listed,
+    earlier,
   }
 }
 
@@ -98,14 +107,12 @@ fn Rules.league(self) -> League {
   }
 }
 
-fn Rules.covers(self, day: Int) -> Bool {
-  @seasons[0].years_later(-1).last < day < @seasons[@listed].first
-}
+fn Rules.covers(self, day: Int) -> Bool { @earlier.last < day < @seasons[@listed].first }
 
 // The days in or near a season, from the estimate before the calendar to the one after it.
 fn Rules.busy_days(self) -> List<Int> {
   var days = List<Int>()
-  for span in [@seasons[0].years_later(-1)] + @seasons[..@listed + 1] {
+  for span in [@earlier] + @seasons[..@listed + 1] {
     for day in span.first - 3..=span.last + 3 { days.push_unique(day) }
   }
 
@@ -141,7 +148,7 @@ fn Model.play_day(edit self) {
   rights = Right.all.filter(right => not @has(right))
   if @level is :recalled { @level = :top }
   @diary[@diary.size - 1].push(@level)
-  if @today == @season().last {
+  while @today >= @season().last {  // Two estimates may end on one day.
     @diary.push([])
     if @level is :optioned { @level = :recalled }
   }
