@@ -1,0 +1,8 @@
+import ./fixtures { move }
+
+test "spaces of any kind around a player or a club aren't part of the name" {
+  space = each(" ", "\t", "\u{a0}", "\u{202f}", "\u{3000}")
+  row = "2024-12-01,{space}Al Ito{space},sign_major,{space}Night Owls{space}"
+  expect read_moves("date,player,move,club\n{row}").moves
+    == [move("2024-12-01", "Al Ito", :sign_major, "Night Owls")]
+}
