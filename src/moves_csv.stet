@@ -1,6 +1,7 @@
 // Reads moves from CSV with the columns date, player, move and club.
 import csv
-import ./moves { Move }
+import unicode
+import ./moves { Move, Name }
 
 // `lines[i]` is the line that `moves[i]` starts on.
 pub data Sheet { moves: List<Move> = [], lines: List<Size> = [] }
@@ -20,9 +21,16 @@ pub fn read_moves(text: Str) -> Sheet {
   }
 
   while reader.next() {
-    sheet.moves.push(reader.decode<Move>(csv.RecordOptions { trim_cells: true }))
+    move = reader.decode<Move>(csv.RecordOptions { trim_cells: true })
+    sheet.moves.push(with_trimmed_names(move))
     sheet.lines.push(reader.line)
   }
 
   sheet
+}
+
+// `trim_cells` leaves spaces such as the no-break one, which would make a name someone else's.
+fn with_trimmed_names(move: Move) -> Move {
+  club: Name? = if move.club is some(name) { unicode.trim(name) } else { none }
+  Move { ..move, player: unicode.trim(move.player), club }
 }
