@@ -6,3 +6,8 @@ test "spaces of any kind around a player or a club aren't part of the name" {
   expect read_moves("date,player,move,club\n{row}").moves
     == [move("2024-12-01", "Al Ito", :sign_major, "Night Owls")]
 }
+
+test "the first line may have spaces around its cells, as the others may" {
+  expect read_moves("date, player, move, club\u{a0}\n2024-12-01, Al, sign_major, Owls\n").moves
+    == [move("2024-12-01", "Al", :sign_major, "Owls")]
+}
