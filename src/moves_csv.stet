@@ -14,6 +14,7 @@ pub MissingColumn is Shown {
 
 pub fn read_moves(text: Str) -> Sheet {
   var sheet = Sheet {}, reader = csv.named_reader(text, ',')
+  reader.rename_columns(name => unicode.trim(name))
 
   // Otherwise any file of one line would pass for a record with no moves.
   for name in ["date", "player", "move", "club"] {
