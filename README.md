@@ -56,14 +56,13 @@ the one that he would join.
 | `release`, `elect_free_agency` | He leaves his club |
 
 ## The library
-The modules in src/, apart from main.stet, read no files and no clock. From a file beside them:
+The library reads no files and no clock, and [service_time.stet](service_time.stet) lists what it
+offers. To use it in another project, run `stet add DIR league/service_time` there, where DIR is this
+folder.
 
 ```stet
 import time { Date }
-import ./book { Book }
-import ./league { League }
-import ./moves { Move }
-import ./report { report }
+import league/service_time { Book, League, Move, report }
 
 fn can_demote(league_json: Str, signed: Date, today: Date) -> Bool {
   var book = Book.new(League.from_json(league_json))
@@ -76,7 +75,7 @@ fn can_demote(league_json: Str, signed: Date, today: Date) -> Bool {
 }
 ```
 
-`book.replay` records a whole list of moves, which `moves_csv.read_moves` can read.
+`replay` records a whole list of moves, which `read_moves` can read from CSV.
 
 ## What's proved, and what's tested
 Proved, for any league and any moves:

@@ -24,7 +24,7 @@ pub spec fn Book.can_reach(self, name: Str, date: Date) -> Bool {
 
 // Returns a player as he stands at the start of `date`, after any moves of that day. It fails for a
 // date before his last move. Someone who has no moves is unsigned.
-pub fn Book.player_on(self, name: Str, date: Date) -> Player {
+pub fn Book.player_on(self, name: Str, date: Date) -> Player fails Refusal {
   claim succeeds == @can_reach(name, date)
   claim if succeeds { result.today == date.day_number() }
   claim if succeeds and @players.get(name) is some(was) {
@@ -40,7 +40,7 @@ pub fn Book.player_on(self, name: Str, date: Date) -> Player {
 
 // Adds a move, or fails with the reason that it's refused. Each player's moves have to come in
 // order of date.
-pub fn Book.record(edit self, move: Move) {
+pub fn Book.record(edit self, move: Move) fails Refusal {
   // It's accepted if the rules allow it on its day, and otherwise refused.
   claim if (old self).player_on(move.player, move.date) returns was {
     succeeds == is_allowed(was, move.kind, move.club)

@@ -63,7 +63,7 @@ fn Thresholds.has_days_below(self, limit: Int) -> Bool {
 }
 
 // A field that isn't known is an error, since a misspelled right would otherwise just vanish.
-pub fn League.from_json(text: Str) -> League { json.decode_strict<League>(text) }
+pub fn League.from_json(text: Str) -> League fails json.Error { json.decode_strict<League>(text) }
 
 pub fn League.days_in(self, service: Service) -> Int {
   service.years * @days_per_year + service.days

@@ -101,7 +101,7 @@ spec fn is_fair_transfer(player: Player, club: Name?) -> Bool {
 }
 
 // A player with no record yet.
-pub fn Player.new(take league: Frozen<League>, date: Date) -> Player {
+pub fn Player.new(take league: Frozen<League>, date: Date) -> Player fails Refusal {
   claim succeeds == league.covers(date)
   claim if succeeds { is_newcomer(result) and result.today == date.day_number() }
 
@@ -117,7 +117,7 @@ pub fn Player.new(take league: Frozen<League>, date: Date) -> Player {
 pub fn Player.season_position(self) -> Size { @first_season + @counts.finished.size }
 
 // Counts the days up to the start of `date`.
-pub fn Player.advance_to(edit self, date: Date) {
+pub fn Player.advance_to(edit self, date: Date) fails Refusal {
   claim if succeeds { @today == date.day_number() } else { identical(self, old self) }
   claim fails == (not (old @league).covers(date) or date.day_number() < old @today)
 
@@ -259,7 +259,7 @@ pub fn Player.refusal(self, kind: Kind, club: Name? = none) -> Refusal? {
 }
 
 // Makes a move today. `club` is the one that he would join, for a move that names one.
-pub fn Player.make(edit self, kind: Kind, club: Name? = none) {
+pub fn Player.make(edit self, kind: Kind, club: Name? = none) fails Refusal {
   require kind.names_club == (club is not none)
 
   claim fails == ((old self).refusal(kind, club) is not none)

@@ -1,0 +1,69 @@
+// Replays baseball roster moves into service time and option years. This is the module that other
+// projects import. Each name is described where it's declared, in src/.
+
+pub module
+
+import csv
+import time { Date }
+import ./src/book as books
+import ./src/counts
+import ./src/league as leagues
+import ./src/milestones
+import ./src/moves as records
+import ./src/moves_csv
+import ./src/player
+import ./src/report as reports
+import ./src/rights
+
+// What a league supplies.
+pub type League = leagues.League
+pub type Thresholds = leagues.Thresholds
+pub type Calendar = leagues.Calendar
+pub type Season = leagues.Season
+pub type Service = leagues.Service
+pub type ServiceYears = leagues.ServiceYears
+pub type DaysInYear = leagues.DaysInYear
+pub type Days = leagues.Days
+pub type Move = records.Move
+pub type Kind = records.Kind
+pub type Name = records.Name
+pub type Sheet = moves_csv.Sheet
+pub type MissingColumn = moves_csv.MissingColumn
+
+// What its moves are replayed into.
+pub type Book = books.Book
+pub type Refusal = records.Refusal
+pub type Player = player.Player
+pub type Level = player.Level
+pub type Counts = counts.Counts
+pub type Limits = counts.Limits
+pub type Tally = counts.Tally
+
+// What's reported.
+pub type Report = reports.Report
+pub type SeasonLine = reports.SeasonLine
+pub type Verdict = reports.Verdict
+pub type Milestone = milestones.Milestone
+pub type Dates = milestones.Dates
+pub type Right = rights.Right
+
+// Reads moves from CSV with the columns date, player, move and club.
+pub fn read_moves(text: Str) -> Sheet fails csv.ParseError | csv.RecordError | MissingColumn {
+  moves_csv.read_moves(text)
+}
+
+// Records the moves up to `through`, in order of date. `on_refusal` gets the position in `moves` of
+// each one that's refused, and can fail to stop the replay.
+pub fn replay<E>(
+  take league: League,
+  moves: [Move],
+  through: Date?,
+  on_refusal: fn(Size, Refusal) fails E,
+) -> Book fails E {
+  books.replay(league, moves, through, on_refusal)
+}
+
+// Reports on a player at the start of `date`, after any moves of that day.
+pub fn report(book: Book, name: Name, date: Date) -> Report fails Refusal {
+  reports.report(book, name, date)
+}
