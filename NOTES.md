@@ -15,6 +15,16 @@ SPEC.md is a brief, so these were decided by the way that Major League Baseball 
    estimated to open, so that winter reports work. If that season really opens earlier, its first
    days are missed without a word: after a season that opened in July, a report next June has none of
    that spring's service. The alternative is to refuse until the next season is listed.
+6. **Should the league list its clubs?** It doesn't, so any spelling is a club. A veteran who signs
+   again with `owls` for `Owls` loses his years with the club, and so his veto, with no warning.
+7. **Should a year with no season be an error?** Here it wasn't played. So a season that's left out
+   by mistake costs everyone a year's service, with no warning.
+8. **Does an injury in the minors carry into the next season?** Here it does. A player who is hurt on
+   option can't be demoted again until he's activated, and earns service from opening day.
+9. **Is a release followed by `sign_minor` a demotion?** Here it isn't, even with the same club on
+   the same day. His signing stands for his consent, and no waivers are needed.
+10. **Does `refuse_trade_with_club` give a veto by itself?** Here it's ignored unless the league has
+    `refuse_trade` too, which may be 0 years. The alternative is to refuse such a league.
 
 ## Rules that must always hold
 1. A player never earns more than a full year's service in one season.
@@ -30,7 +40,7 @@ SPEC.md is a brief, so these were decided by the way that Major League Baseball 
 ## Other rules
 - A move takes effect at the start of its day, and the day counts by where its last move left him.
 - Names are compared exactly, once spaces around a cell are trimmed. Two players with one name need
-  different ids. Other columns of the moves file are ignored.
+  different ids. Other columns of the moves file are ignored, but no two may have the same name.
 - Only days in season count. A demotion between seasons needs an option for the coming season.
 - A player whose option has ended with its season is shown as `recalled`. A `promote` for him is
   accepted up to opening day, but isn't needed.

@@ -105,13 +105,14 @@ Proved, for any league and any moves:
 The rules that the proofs hold the code to are written out in
 [src/passing_days.stet](src/passing_days.stet) and [src/move_rules.stet](src/move_rules.stet). The
 proofs begin with a league and moves that have been read, and end at the report's data. They're about
-calls that return, so they don't rule out a panic. Those about `replay` are for the callback that the
-command passes, and `stet prove` checks them again for one that you add.
+calls that return, so they don't rule out a panic. Those about `replay` are for the callbacks that this
+project passes. The functions in service_time.stet just call those in src/, which is only tested.
 
 Only tested, by examples and against a day-by-day model of generated leagues with several players:
 - The dates that rights are reached and begin, past or projected.
 - How far the calendar reaches before its first season and after its last. That it covers every date
-  in between is proved.
+  in between is proved. No day outside the listed seasons is ever counted, so list each season before
+  it opens.
 - Which reason a refusal gives.
 - The rest of a report: his club, his injury, its season lines, and which rights and clubs it lists.
 
