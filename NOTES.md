@@ -3,14 +3,6 @@
 ## Open questions about the spec
 SPEC.md is a brief, so these were decided by the way that Major League Baseball works.
 
-1. **Does an option run on into the next season?** Here it doesn't. It ends with its season, and the
-   player earns service from the next opening day unless the record demotes him again. Otherwise a
-   club could keep down a player who is out of options, with no demotion to refuse.
-2. **Does one day down use an option year?** The league says how many days do (`option_days`), and
-   whether fewer than that are paid back as service (`credits_short_options`).
-3. **When do rights begin?** Arbitration and free agency begin on the day after the season in which
-   the service is reached. The rights to refuse a move begin on the day after it's reached.
-4. **What follows a refused move?** It's reported and left out, and the replay goes on without it.
 5. **May a report be dated after the calendar's last day?** Here it may, until the next season is
    estimated to open, so that winter reports work. If that season really opens earlier, its first
    days are missed without a word: after a season that opened in July, a report next June has none of
@@ -19,10 +11,6 @@ SPEC.md is a brief, so these were decided by the way that Major League Baseball 
    again with `owls` for `Owls` loses his years with the club, and so his veto, with no warning.
 7. **Should a year with no season be an error?** Here it wasn't played. So a season that's left out
    by mistake costs everyone a year's service, with no warning.
-8. **Does an injury in the minors carry into the next season?** Here it does. A player who is hurt on
-   option can't be demoted again until he's activated, and earns service from opening day.
-9. **Is a release followed by `sign_minor` a demotion?** Here it isn't, even with the same club on
-   the same day. His signing stands for his consent, and no waivers are needed.
 10. **Does `refuse_trade_with_club` give a veto by itself?** Here it's ignored unless the league has
     `refuse_trade` too, which may be 0 years. The alternative is to refuse such a league.
 
@@ -39,18 +27,29 @@ SPEC.md is a brief, so these were decided by the way that Major League Baseball 
 
 ## Other rules
 - A move takes effect at the start of its day, and the day counts by where its last move left him.
+- A refused move is reported and left out, and the replay goes on without it.
 - Names are compared exactly, once spaces around a cell are trimmed. Two players with one name need
   different ids. Other columns of the moves file are ignored, but no two may have the same name.
 - Only days in season count. A demotion between seasons needs an option for the coming season.
+- An option year is used once he has `option_days` on option in a season. Fewer are paid back as
+  service if the league has `credits_short_options`.
+- An option ends with its season, and he earns service from the next opening day unless he's demoted
+  again. Otherwise a club could keep down a player who is out of options, with no demotion to refuse.
 - A player whose option has ended with its season is shown as `recalled`. A `promote` for him is
   accepted up to opening day, but isn't needed.
 - A player on the injured list can't be sent down, but can be promoted or traded, and stays on it
   until he's activated or leaves his club. Days that he's hurt while on option are option days.
+- An injury in the minors carries into the next season. A player who is hurt on option earns service
+  from opening day, and can't be demoted again until he's activated.
+- A release followed by `sign_minor` isn't a demotion, even with the same club on the same day. His
+  signing stands for his consent, and no waivers are needed.
 - Waivers and consent to a demotion are spent by any demotion. They and consent to a trade are void
   once he is traded or leaves his club.
 - A player who may refuse a demotion may refuse an outright too.
 - Time with a club starts again at a trade, or when he signs with a different club. A short option's
   credit goes to the club that he has when the season ends, and is dated on its last day.
+- Arbitration and free agency begin on the day after the season in which the service is reached. The
+  rights to refuse a move begin on the day after it's reached.
 - Free agency can be elected only between seasons. Arbitration is still shown as held after it.
 - An unsigned player keeps his counts, and has no projected dates.
 - A season lasts at most 366 days, and a year that's missing between two listed seasons wasn't played.
