@@ -1,6 +1,6 @@
 // These tests run the real main on a simulated machine.
 import tasks
-import server/scenarios { CommandResult, run_command, write_file }
+import server/scenarios { CommandResult, read_file, run_command, write_file }
 
 const demo_league: [u8] = embed "../demo/league.json"
 const demo_moves: [u8] = embed "../demo/moves.csv"
@@ -14,6 +14,17 @@ fn with_demo(scene: fn()) {
 }
 
 fn add_moves(rows: Str) { write_file("moves", concat([demo_moves, rows])) }
+
+fn set_moves(rows: [Str]) {
+  write_file("moves", "date,player,move,club\n{rows.join("\n")}\n")
+}
+
+// Sets one field of the league's file to this JSON.
+fn set_in_league(field: Str, value: Str) {
+  var league = json.parse(read_file("league") else panic("with_demo wrote it")).tree()
+  _ = league.put(field, json.parse(value).tree())
+  write_file("league", league.json())
+}
 
 fn bad_input(message: Str) -> CommandResult {
   CommandResult { exit_code: 2, stderr: "service-time: {message}\n" }
@@ -188,5 +199,54 @@ test "a command line that makes no sense stops the run" with scenarios {
   with_demo(() => {
     CommandResult { exit_code, stdout, .. } = run_command(arguments)
     expect (exit_code, stdout) == (2, "")
+  })
+}
+
+// Returns the words of the roster's only line, from a run that refused nothing.
+fn roster_line(on: Str) -> Text {
+  CommandResult { exit_code, stdout, stderr } = run_command("roster league moves --on {on}")
+  expect (exit_code, stderr, stdout.lines().size) == (0, "", 2)
+  stdout.lines()[1].words().list().join(" ")
+}
+
+const short_season = `{"first": "2020-07-23", "last": "2020-09-27"}`
+
+test "a report later than the day after the calendar needs the next season" with scenarios {
+  with_demo(() => {
+    set_in_league("seasons", "[{short_season}]")
+    set_moves(["2020-07-01,Al,sign_major,Owls"])
+    expect roster_line("2020-09-28").starts_with("Al Owls top 0.067 ")
+    for on in ["2020-09-29", "2021-06-01"] {
+      expected = bad_input("the league's calendar doesn't reach {on}: list the next season")
+      expect run_command("roster league moves --on {on}") == expected
+      expect run_command("player league moves Al --on {on}") == expected
+    }
+
+    next_season = `{"first": "2021-04-01", "last": "2021-10-03"}`
+    set_in_league("seasons", "[{short_season}, {next_season}]")
+    expect roster_line("2021-06-01").starts_with("Al Owls top 0.128 ")
+  })
+}
+
+test "a report before the calendar doesn't ask for the next season" with scenarios {
+  with_demo(() => {
+    expect run_command("roster league moves --on 2014-10-04")
+      == bad_input("the league's calendar doesn't reach 2014-10-04")
+  })
+}
+
+test "a move later than the day after the calendar is refused" with scenarios {
+  with_demo(() => {
+    set_in_league("seasons", "[{short_season}]")
+    set_moves(["2020-07-01,Al,sign_major,Owls", "2020-09-28,Al,release,"])
+    expect run_command("check league moves") == CommandResult { stdout: "2 moves, 0 refused\n" }
+
+    set_moves(["2020-07-01,Al,sign_major,Owls", "2020-09-29,Al,release,"])
+    expect run_command("check league moves") == CommandResult {
+      exit_code: 1,
+      stdout: "2 moves, 1 refused\n",
+      stderr: "moves:3: 2020-09-29 release Al is refused: "
+        + "the league's calendar doesn't reach that date\n",
+    }
   })
 }
