@@ -17,6 +17,8 @@ pub fn Book.new(take league: League) -> Book {
 
 pub spec fn Book.goes_by(self, league: League) -> Bool { @league == league }
 
+pub spec fn Book.has_run_out(self, date: Date) -> Bool { @league.has_run_out(date.day_number()) }
+
 // Whether the calendar covers this date, and none of his moves is later.
 pub spec fn Book.can_reach(self, name: Str, date: Date) -> Bool {
   @league.covers(date) and not (@players.get(name) is some(was) and date.day_number() < was.today)
@@ -47,6 +49,7 @@ pub fn Book.record(edit self, move: Move) fails Refusal {
   }
 
   claim if not (old self).can_reach(move.player, move.date) { fails }
+  claim if (old self).has_run_out(move.date) { fails }
   claim if fails { identical(self, old self) }
   claim every other: Name {
     other == move.player or identical(@players.get(other), (old @players).get(other))

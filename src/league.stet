@@ -110,10 +110,17 @@ fn League.season_before(self) -> Season? {
   repeated[repeated.size - 1].years_later(-1)
 }
 
+// Whether a day that's over by the start of this one came after every listed season. Nobody can
+// tell from the calendar whether such a day earned service.
+pub spec fn League.has_run_out(self, day: Int) -> Bool {
+  day - 1 > @seasons[@seasons.size - 1].last.day_number()
+}
+
 // Whether days can be counted up to this date. They can't once a season that the calendar doesn't
 // list might be under way, since its service would be missed without a word.
 pub fn League.covers(self, date: Date) -> Bool {
-  claim if @seasons[0].first <= date <= @seasons[@seasons.size - 1].last { result }
+  claim if @has_run_out(date.day_number()) { not result }
+  claim if @seasons[0].first <= date and not @has_run_out(date.day_number()) { result }
 
   // A very long season overlaps the estimates beside it, and what's listed comes first.
   if @seasons[0].first <= date <= @seasons[@seasons.size - 1].last { return true }

@@ -35,6 +35,8 @@ pub type Player {
   claim @counts.limits.option_days == @league.option_days
   claim @counts.limits.credits_short_options == @league.credits_short_options
   claim is_next_to_end(@league.seasons, @first_season + @counts.finished.size, @today)
+  // No day that's past the calendar is ever taken for one without service.
+  claim not @league.has_run_out(@today)
   // Nothing counts for a season before it opens, and once it has, nobody is waiting for it.
   claim if has_opened(@league.seasons, @first_season + @counts.finished.size, @today) {
     @level is not :recalled

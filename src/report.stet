@@ -34,6 +34,7 @@ pub Report is Json
 // Reports on a player at the start of `date`, after any moves of that day.
 pub fn report(book: Book, name: Name, date: Date) -> Report {
   claim succeeds == book.can_reach(name, date)
+  claim if book.has_run_out(date) { fails }
   claim if succeeds { shows_counts(result, book.player_on(name, date)) }
   claim if succeeds {
     every milestone in result.rights {
