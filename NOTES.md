@@ -3,16 +3,15 @@
 ## Open questions about the spec
 SPEC.md is a brief, so these were decided by the way that Major League Baseball works.
 
-5. **May a report be dated after the calendar's last day?** Here it may, until the next season is
-   estimated to open, so that winter reports work. If that season really opens earlier, its first
-   days are missed without a word: after a season that opened in July, a report next June has none of
-   that spring's service. The alternative is to refuse until the next season is listed.
 6. **Should the league list its clubs?** It doesn't, so any spelling is a club. A veteran who signs
    again with `owls` for `Owls` loses his years with the club, and so his veto, with no warning.
 7. **Should a year with no season be an error?** Here it wasn't played. So a season that's left out
    by mistake costs everyone a year's service, with no warning.
 10. **Does `refuse_trade_with_club` give a veto by itself?** Here it's ignored unless the league has
     `refuse_trade` too, which may be 0 years. The alternative is to refuse such a league.
+11. **May free agency be elected on the day after the calendar ends?** Here it may, since that day is
+    taken to be between seasons. If the next season opens on that very day, the election is refused
+    only once that season is listed. No count is affected until then.
 
 ## Rules that must always hold
 1. A player never earns more than a full year's service in one season.
@@ -24,6 +23,7 @@ SPEC.md is a brief, so these were decided by the way that Major League Baseball 
 6. Service that a player has earned is never taken away.
 7. Reports can be acted on: a move shown as permitted is accepted on that day, and a player who
    stays at the top level gains each right on the date that was projected.
+8. No report is given, and no move is accepted, later than the day after the last listed season.
 
 ## Other rules
 - A move takes effect at the start of its day, and the day counts by where its last move left him.
@@ -54,5 +54,4 @@ SPEC.md is a brief, so these were decided by the way that Major League Baseball 
 - An unsigned player keeps his counts, and has no projected dates.
 - A season lasts at most 366 days, and a year that's missing between two listed seasons wasn't played.
 - Seasons outside the calendar are estimated to repeat those of its nearest twelve months, so a league
-  that plays several a year has to list a whole year's. A move or a report is refused if it's dated
-  during or beyond such a season, since service might be missed.
+  that plays several a year has to list a whole year's.

@@ -39,6 +39,13 @@ bad input, and 3 if the output couldn't be written.
 | `rights` | The service, as `{"years": 2, "days": 118}`, that earns `arbitration`, `free_agency`, `refuse_outright`, `refuse_demotion` and `refuse_trade`. `refuse_trade_with_club` is how much of the last must be with his present club. Leave out any that the league lacks |
 | `seasons` | The `first` and `last` day of each season, in order |
 
+The calendar reaches the day after its last listed day. A later report or move is refused, even in
+winter, until the next season is listed. It reaches back to the day after the season before its first
+is estimated to have ended. Estimates repeat the seasons of the calendar's nearest twelve months, and
+have two limits:
+- If an unlisted earlier season ended later than estimated, its last days are missed.
+- A league that moved its one season may be projected to play two a year.
+
 ## The moves
 [demo/moves.csv](demo/moves.csv) has the columns `date`, `player`, `move` and `club`. Rows may be in
 any order, but those of one day are taken as they come. Only the moves marked * have a club, which is
@@ -82,6 +89,8 @@ Proved, for any league and any moves:
 - **Days.** Each day of a listed season counts once, by the player's level: toward service at the top
   level, hurt or not, and toward an option year on option. No other day counts, apart from the credit
   for a short option.
+- **The calendar.** No report is given, and no move is accepted, later than the day after the last
+  listed season. Every date from the first opening to that day is covered.
 - **Service.** No season earns him more than a full year, and his service never goes down.
 - **Options.** A season uses at most one of his option years, and he never uses more than the league
   allows. He is never on option without an option year to cover it.
@@ -110,9 +119,7 @@ project passes. The functions in service_time.stet just call those in src/, whic
 
 Only tested, by examples and against a day-by-day model of generated leagues with several players:
 - The dates that rights are reached and begin, past or projected.
-- How far the calendar reaches before its first season and after its last. That it covers every date
-  in between is proved. No day outside the listed seasons is ever counted, so list each season before
-  it opens.
+- How far the calendar reaches before its first season.
 - Which reason a refusal gives.
 - The rest of a report: his club, his injury, its season lines, and which rights and clubs it lists.
 

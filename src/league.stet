@@ -117,15 +117,16 @@ pub spec fn League.has_run_out(self, day: Int) -> Bool {
 }
 
 // Whether days can be counted up to this date. They can't once a season that the calendar doesn't
-// list might be under way, since its service would be missed without a word.
+// list might be under way, since its service would be missed without a word. The next one might
+// open on any day after the last that's listed.
 pub fn League.covers(self, date: Date) -> Bool {
   claim if @has_run_out(date.day_number()) { not result }
   claim if @seasons[0].first <= date and not @has_run_out(date.day_number()) { result }
 
-  // A very long season overlaps the estimates beside it, and what's listed comes first.
-  if @seasons[0].first <= date <= @seasons[@seasons.size - 1].last { return true }
+  // A very long season overlaps the estimate before it, and what's listed comes first.
+  if date >= @seasons[0].first {
+    return time.days_between(@seasons[@seasons.size - 1].last, date) <= 1
+  }
 
-  if @season_before() is some(before) and date <= before.last { return false }
-  if @season_or_estimate(@seasons.size) is some(after) and date >= after.first { return false }
-  true
+  not (@season_before() is some(before) and date <= before.last)
 }

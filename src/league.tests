@@ -45,14 +45,20 @@ test "a season that opens a little earlier each year is still the only one of it
   ]
   league = League { ..majors(), seasons }
   expect league.season_or_estimate(2)?.first == date("2027-03-26")
-  expect league.covers(date("2024-09-29")) and league.covers(date("2027-03-25"))
+  expect league.covers(date("2024-09-29")) and league.covers(date("2026-09-28"))
 }
 
-test "the calendar covers the winters at each end, and no more" {
+test "the calendar covers the winter before it and the day after it, and no more" {
   expect not majors().covers(date("2009-09-30"))
   expect majors().covers(date("2009-10-01"))
-  expect majors().covers(date("2026-03-31"))
+  expect majors().covers(date("2025-10-01"))
+  expect not majors().covers(date("2025-10-02"))
   expect not majors().covers(date("2026-04-01"))
+}
+
+test "a calendar may end on the last day that there is" {
+  seasons = [Season { first: date("9999-12-01"), last: date("9999-12-31") }]
+  expect League { ..majors(), seasons }.covers(date("9999-12-31"))
 }
 
 test "service can pass 9,999 years in a league of very short seasons" {

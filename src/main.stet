@@ -46,7 +46,8 @@ fn replay_files(league_file: cli.File, moves_file: cli.File, through: Date?) -> 
 
   sheet = read_moves(moves_text) catch e { fail BadInput { message: "{moves_file.text()}: {e}" } }
   if through is some(date) and not league.covers(date) {
-    fail BadInput { message: "the league's calendar doesn't reach {date}" }
+    advice = if date > league.seasons[0].first { ": list the next season" } else { "" }
+    fail BadInput { message: "the league's calendar doesn't reach {date}{advice}" }
   }
 
   var refused_count = 0

@@ -160,7 +160,7 @@ test "there's no report for an unknown player, or a day past the calendar" with 
     expect run_command("player league moves Al --on 2026-07-01")
       == bad_input("nobody named Al has signed by 2026-07-01")
     expect run_command("roster league moves --on 2028-03-25")
-      == bad_input("the league's calendar doesn't reach 2028-03-25")
+      == bad_input("the league's calendar doesn't reach 2028-03-25: list the next season")
   })
 }
 

@@ -107,7 +107,9 @@ fn Rules.league(self) -> League {
   }
 }
 
-fn Rules.covers(self, day: Int) -> Bool { @earlier.last < day < @seasons[@listed].first }
+fn Rules.day_after_calendar(self) -> Int { @seasons[@listed - 1].last + 1 }
+
+fn Rules.covers(self, day: Int) -> Bool { @earlier.last < day <= @day_after_calendar() }
 
 // The days in or near a season, from the estimate before the calendar to the one after it.
 fn Rules.busy_days(self) -> List<Int> {
@@ -392,7 +394,7 @@ test "a replay of several careers agrees with the model" (seed: u32, is_cut_off:
   rules = draw_rules(edit rng)
 
   // With no cut-off, the record ends while the calendar can still report on it.
-  all_days = rules.busy_days().filter(day => is_cut_off or day < rules.seasons[rules.listed].first)
+  all_days = rules.busy_days().filter(day => is_cut_off or day <= rules.day_after_calendar())
   moves = draw_record(edit rng, all_days)
   days = if is_cut_off { all_days[..1 + rng.below(all_days.size)] } else { all_days[..] }
 

@@ -85,6 +85,11 @@ pub proof fn stretches_add_up(start: Player, middle: Player, end: Player) {
   claim has_counted_days(start, end)
 
   seasons_are_in_order(start.league.seasons)
+  prove season_of(start) <= season_of(middle)
+  prove end.level == level_on(start, end.today) by { cases start.level }
+  prove every position in season_of(middle)..start.league.seasons.size {
+    level_during(middle, position) == level_during(start, position)
+  }
 }
 
 // Whether they're at the same level, and every season has counted alike for them.

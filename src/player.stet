@@ -143,7 +143,7 @@ pub fn Player.advance_to(edit self, date: Date) fails Refusal {
 
 // Counts the days up to `day`, but stops once a season has ended.
 fn Player.advance_within_season(edit self, day: Day) {
-  proved require @today < day
+  proved require @today < day and not @league.has_run_out(day)
 
   claim old @today < @today <= day
   claim @level == old @level or @level is :recalled | :top

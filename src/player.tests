@@ -49,9 +49,9 @@ test "a move has to fit where he is" {
 test "time only goes forward, and stays within the calendar" {
   var player = signed("2010-04-01")
   expect player.advance_to(date("2010-03-31")) fails Refusal.out_of_order
-  expect player.advance_to(date("2026-04-01")) fails Refusal.outside_calendar
+  expect player.advance_to(date("2025-10-02")) fails Refusal.outside_calendar
   expect signed("2009-09-30") fails Refusal.outside_calendar
-  expect player.service_on("2026-03-31") == "16.000"
+  expect player.service_on("2025-10-01") == "16.000"
 }
 
 // He spends 2010 to 2012 on option.

@@ -33,6 +33,6 @@ test "a released player has no club, and can only be signed" {
   var book = Book.new(majors())
   book.record(move("2010-04-01", "Ann", :sign_major, "Owls"))
   book.record(move("2010-05-01", "Ann", :release))
-  ann = report(book, "Ann", date("2026-01-01"))
+  ann = report(book, "Ann", date("2025-10-01"))
   expect ann.club is none and permitted(ann) == ["sign_major", "sign_minor"]
 }

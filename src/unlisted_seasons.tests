@@ -20,7 +20,7 @@ fn twice_a_year() -> Book {
 test "nobody is sent down on counts that leave out the spring after the calendar" {
   var book = twice_a_year()
   book.record(move("2024-01-01", "Al", :sign_major, "Owls"))
-  expect report(book, "Al", date("2026-02-28")).service.notation() == "4.000"
+  expect report(book, "Al", date("2025-11-01")).service.notation() == "4.000"
 
   // By July he would have five years, and the right to refuse.
   expect book.record(move("2026-07-01", "Al", :demote)) fails Refusal.outside_calendar
@@ -37,6 +37,18 @@ test "a projection plays both seasons of each year past the calendar" {
   book.record(move("2025-01-01", "Al", :sign_major, "Owls"))
   rights = report(book, "Al", date("2025-01-01")).rights
   expect rights.first_where(each => each.right is :free_agency)?.dates?.begins == date("2027-11-01")
+}
+
+test "the day after the calendar is between seasons, until a season that opens on it is listed" {
+  seasons = List.filled_by(7, i => {
+    Season { first: date("{2020 + i}-01-01"), last: date("{2020 + i}-12-31") }
+  })
+
+  listed = each(6, 7)
+  var book = Book.new(League { ..majors(), seasons: copy seasons[..listed] })
+  book.record(move("2020-01-01", "Al", :sign_major, "Owls"))
+  al = book.player_on("Al", date("2026-01-01"))
+  expect al.refusal(:elect_free_agency) == if listed == 7 { Refusal.in_season } else { none }
 }
 
 // Twenty years of a league that plays on the same dates each year. A season may take in New Year or
@@ -80,7 +92,7 @@ test "a calendar that lists a year or more gives the whole history's answer, or 
   for _ in 0..20 {
     days = List.filled_by(2, _ => draw_edge(edit rng, history[from - 2..to + 2])).sorted()
     answer = report_after_signing(listed, days[0], days[1])
-    if days[0] <= history[from - 1].last or days[1] >= history[to].first {
+    if days[0] <= history[from - 1].last or time.days_between(history[to - 1].last, days[1]) > 1 {
       expect answer is none
       continue
     }
@@ -89,6 +101,13 @@ test "a calendar that lists a year or more gives the whole history's answer, or 
     for edit milestone in truth.rights {
       if edit milestone.dates is some(dates) {
         dates.is_estimate = dates.reached > history[to - 1].last
+      }
+    }
+
+    // The day after the calendar is taken to be between seasons, even if the next one opens on it.
+    if days[1] == history[to].first {
+      for edit verdict in truth.moves {
+        if verdict.refusal is :in_season { verdict.refusal = none }
       }
     }
 

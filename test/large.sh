@@ -1,5 +1,5 @@
 #!/bin/sh
-# Runs each command on more than a real league's whole history: 150 seasons, 25,000 players and a
+# Runs each command on more than a real league's whole history: 151 seasons, 25,000 players and a
 # million moves.
 set -eu
 
@@ -7,7 +7,7 @@ awk 'BEGIN {
   printf "{\"days_per_year\": 172, \"option_years\": 3, \"option_days\": 20, \"waiver_days\": 7, "
   printf "\"consent_days\": 7, \"rights\": {\"arbitration\": {\"years\": 3}, "
   printf "\"free_agency\": {\"years\": 6}, \"refuse_trade\": {\"years\": 10}}, \"seasons\": ["
-  for (year = 1877; year <= 2026; year++)
+  for (year = 1877; year <= 2027; year++)
     printf "%s{\"first\": \"%d-04-01\", \"last\": \"%d-09-30\"}", (year > 1877 ? "," : ""), year, year
   print "]}"
 }' > league.json
