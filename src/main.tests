@@ -250,3 +250,37 @@ test "a move later than the day after the calendar is refused" with scenarios {
     }
   })
 }
+
+fn expect_bad_league(message: Str) {
+  expected = bad_input("league: {message}")
+  expect run_command("check league moves") == expected
+  expect run_command("roster league moves --on 2020-11-01") == expected
+  expect run_command("player league moves Al --on 2020-11-01") == expected
+}
+
+const lacks_2018 = `"years_without_season": lacks 2018, in which no listed season opens`
+
+test "a season may be left out only if the league says that its year had none" with scenarios {
+  with_demo(() => {
+    season = `{"first": "2018-03-29", "last": "2018-10-01"},`
+    write_file("league", demo_league.replace(season, ""))
+    set_moves(["2015-01-12,Al,sign_major,Owls"])
+    expect_bad_league(lacks_2018)
+
+    set_in_league("years_without_season", "[2018]")
+    expect roster_line("2020-11-01") == "Al Owls top 5.000 3 needs consent from 2021-10-04"
+
+    write_file("league", demo_league)
+    set_in_league("years_without_season", "[2018]")
+    expect_bad_league(`"years_without_season": has 2018, which the listed seasons don't skip`)
+  })
+}
+
+test "a year in which a season only ends has no season" with scenarios {
+  with_demo(() => {
+    earlier = `{"first": "2017-10-15", "last": "2018-01-20"}`
+    later = `{"first": "2019-10-15", "last": "2020-01-20"}`
+    set_in_league("seasons", "[{earlier}, {later}]")
+    expect_bad_league(lacks_2018)
+  })
+}
