@@ -1,14 +1,18 @@
+import random
 import ./fixtures { date, majors }
 
 const one_season = `{"first": "2024-04-01", "last": "2024-09-30"}`
 
-fn league_json(rights: Str, seasons: Str) -> Text {
+// `more` is any other fields, each after a comma.
+fn league_json(rights: Str, seasons: Str, more: Str = "") -> Text {
   `{"days_per_year": 172, "option_years": 3, "option_days": 20, "waiver_days": 7, `
-    + "\"consent_days\": 5, \"rights\": \{{rights}}, \"seasons\": [{seasons}]}"
+    + "\"consent_days\": 5, \"rights\": \{{rights}}, \"seasons\": [{seasons}]{more}}"
 }
 
-fn problem(rights: Str, seasons: Str) -> Text {
-  _ = League.from_json(league_json(rights, seasons)) catch e { return "{e}" }
+fn season_json(first: Str, last: Str) -> Text { "\{\"first\": \"{first}\", \"last\": \"{last}\"}" }
+
+fn problem(rights: Str, seasons: Str, more: Str = "") -> Text {
+  _ = League.from_json(league_json(rights, seasons, more)) catch e { return "{e}" }
   "none"
 }
 
@@ -63,4 +67,33 @@ test "a calendar may end on the last day that there is" {
 
 test "service can pass 9,999 years in a league of very short seasons" {
   expect League { ..majors(), days_per_year: 1 }.service_of(10_000).notation() == "10000.000"
+}
+
+test "a league is read just when it names the years that it skipped" (seed: u32) {
+  var rng = random.new(seed), seasons = List<Text>(), skipped = List<Int>()
+  last_year = 2010 + rng.below(8)
+  for year in 2010..=last_year {
+    if 2010 < year < last_year and rng.below(2) == 0 {
+      skipped.push(year)
+      continue
+    }
+
+    // A year may have two seasons, and the second may end in the next year.
+    if rng.below(2) == 0 { seasons.push(season_json("{year}-04-01", "{year}-06-30")) }
+    last = if rng.below(2) == 0 { "{year}-12-31" } else { "{year + 1}-01-20" }
+    seasons.push(season_json("{year}-10-15", last))
+  }
+
+  // A mistake leaves out a year that was skipped, or puts in one that wasn't.
+  mistakes = List.filled_by(rng.below(3), _ => 2008 + rng.below(12))
+  var named = skipped.filter(year => not mistakes.has(year))
+  named += mistakes.filter(year => not skipped.has(year))
+  rng.shuffle(edit named)
+
+  field = if named.is_empty() { "" } else { ", \"years_without_season\": {json.encode(named)}" }
+  found = problem("", seasons.join(", "), field)
+  match mistakes.min() {
+    some(year) => expect found.contains("{if skipped.has(year) { "lacks" } else { "has" }} {year},")
+    none => expect found == "none"
+  }
 }
