@@ -5,8 +5,6 @@ SPEC.md is a brief, so these were decided by the way that Major League Baseball 
 
 6. **Should the league list its clubs?** It doesn't, so any spelling is a club. A veteran who signs
    again with `owls` for `Owls` loses his years with the club, and so his veto, with no warning.
-7. **Should a year with no season be an error?** Here it wasn't played. So a season that's left out
-   by mistake costs everyone a year's service, with no warning.
 10. **Does `refuse_trade_with_club` give a veto by itself?** Here it's ignored unless the league has
     `refuse_trade` too, which may be 0 years. The alternative is to refuse such a league.
 11. **May free agency be elected on the day after the calendar ends?** Here it may, since that day is
@@ -24,6 +22,7 @@ SPEC.md is a brief, so these were decided by the way that Major League Baseball 
 7. Reports can be acted on: a move shown as permitted is accepted on that day, and a player who
    stays at the top level gains each right on the date that was projected.
 8. No report is given, and no move is accepted, later than the day after the last listed season.
+9. A year between two listed seasons goes unplayed only if the league says so.
 
 ## Other rules
 - A move takes effect at the start of its day, and the day counts by where its last move left him.
@@ -52,6 +51,7 @@ SPEC.md is a brief, so these were decided by the way that Major League Baseball 
   rights to refuse a move begin on the day after it's reached.
 - Free agency can be elected only between seasons. Arbitration is still shown as held after it.
 - An unsigned player keeps his counts, and has no projected dates.
-- A season lasts at most 366 days, and a year that's missing between two listed seasons wasn't played.
+- A season lasts at most 366 days.
+- A year that's repeated in `years_without_season` counts once.
 - Seasons outside the calendar are estimated to repeat those of its nearest twelve months, so a league
   that plays several a year has to list a whole year's.

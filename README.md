@@ -38,6 +38,11 @@ bad input, and 3 if the output couldn't be written.
 | `waiver_days`, `consent_days` | How long cleared waivers and a consent last, counting their first day |
 | `rights` | The service, as `{"years": 2, "days": 118}`, that earns `arbitration`, `free_agency`, `refuse_outright`, `refuse_demotion` and `refuse_trade`. `refuse_trade_with_club` is how much of the last must be with his present club. Leave out any that the league lacks |
 | `seasons` | The `first` and `last` day of each season, in order |
+| `years_without_season` | Just those calendar years, between the first season's opening and the last's, in which no listed season opens. In any order, and empty if it's left out |
+
+A league whose `years_without_season` is wrong is bad input, and the message names the earliest year
+that's missing or doesn't belong. That catches a season that was left out by mistake, but it can't
+catch the loss of one of a year's several seasons.
 
 The calendar reaches the day after its last listed day. A later report or move is refused, even in
 winter, until the next season is listed. It reaches back to the day after the season before its first

@@ -32,6 +32,14 @@ pub fn majors() -> League {
   }
 }
 
+// What a generated calendar's league has to give as its `years_without_season`.
+pub fn unplayed_years(seasons: [Season]) -> List<Int> {
+  first = seasons[0].first.year
+  List
+    .filled_by(seasons[seasons.size - 1].first.year - first, i => first + i)
+    .filter(year => not seasons.any(season => season.first.year == year))
+}
+
 pub fn signed(on: Str, kind: Kind = :sign_major, league: League = majors()) -> Player {
   var player = Player.new(Frozen.of(league), date(on))
   player.make(kind, "Owls")

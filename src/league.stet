@@ -45,9 +45,24 @@ pub data League {
   consent_days: Days,  // how long a consent lasts, counting the day that it's given
   rights: Thresholds,
   seasons: Calendar,
-} where rights.has_days_below(days_per_year), "a threshold's days must be fewer than days_per_year"
+  years_without_season: List<Int> = [],  // in any order, to show that no season was forgotten
+}
+  where rights.has_days_below(days_per_year), "a threshold's days must be fewer than days_per_year",
+    first_wrong_year(seasons, years_without_season) is none,
+    "years_without_season must hold just the years that the seasons skip"
 
 League is Json
+
+// Returns the earliest year that `years_without_season` lacks, or has and shouldn't.
+fn first_wrong_year(seasons: Calendar, years_without_season: [Int]) -> Int? {
+  var skipped = Set<Int>()
+  for i in 1..seasons.size {
+    for year in seasons[i - 1].first.year + 1..seasons[i].first.year { skipped.add(year) }
+  }
+
+  named = Set.of(years_without_season)
+  skipped.difference(named).union(named.difference(skipped)).keys().min()
+}
 
 fn Thresholds.has_days_below(self, limit: Int) -> Bool {
   all = [
@@ -63,7 +78,26 @@ fn Thresholds.has_days_below(self, limit: Int) -> Bool {
 }
 
 // A field that isn't known is an error, since a misspelled right would otherwise just vanish.
-pub fn League.from_json(text: Str) -> League fails json.Error { json.decode_strict<League>(text) }
+pub fn League.from_json(text: Str) -> League fails json.Error {
+  json.decode_strict<League>(text) catch e {
+    fail if e.reason.starts_with("years_without_season") { wrong_year_error(text) } else { e }
+  }
+}
+
+data YearFields is Json { seasons: Calendar, years_without_season: List<Int> = [] }
+
+// The message of League's `where` can't name a year, so this reads its two fields again to find it.
+fn wrong_year_error(text: Str) -> json.Error {
+  YearFields { seasons, years_without_season } = json.decode<YearFields>(text)
+  year = first_wrong_year(seasons, years_without_season) else panic("it was refused for one")
+  reason: LogLine = if years_without_season.has(year) {
+    "has {year}, which the listed seasons don't skip"
+  } else {
+    "lacks {year}, in which no listed season opens"
+  }
+
+  json.Error { path: "years_without_season", reason }.with_logged_path("years_without_season")
+}
 
 pub fn League.days_in(self, service: Service) -> Int {
   service.years * @days_per_year + service.days

@@ -97,3 +97,10 @@ test "a league is read just when it names the years that it skipped" (seed: u32)
     none => expect found == "none"
   }
 }
+
+test "a skipped year may be named twice, but the field has to be spelled right" {
+  seasons = "{season_json("2022-04-01", "2022-09-30")}, {one_season}"
+  expect problem("", seasons, `, "years_without_season": [2023, 2023]`) == "none"
+  expect problem("", seasons, `, "years_without_season": [20230, 2023]`).contains("has 20230,")
+  expect problem("", seasons, `, "years_without_seasons": [2023]`).contains("isn't allowed")
+}

@@ -1,5 +1,5 @@
 import random
-import ./fixtures { date, majors, signed, years }
+import ./fixtures { date, majors, signed, unplayed_years, years }
 import ./league { League, Season, Service, Thresholds }
 
 fn milestone(player: Player, right: Right) -> Milestone {
@@ -91,7 +91,8 @@ test "a player who stays up gains each right on the day that was projected" (see
   days_per_year = 100 + rng.below(267)
   threshold = Service { years: 2, days: rng.below(days_per_year) }
   rights = Thresholds { free_agency: threshold, refuse_demotion: threshold }
-  league = League { ..majors(), days_per_year, rights, seasons }
+  years_without_season = unplayed_years(seasons)
+  league = League { ..majors(), days_per_year, rights, seasons, years_without_season }
 
   // He's first sent down, for a stay that may be short enough to be credited.
   var player = signed("{seasons[0].first}", :sign_major, league)

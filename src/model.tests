@@ -4,6 +4,7 @@ import random { Rng }
 import time { Date }
 import ./book { Book, replay }
 import ./counts { Tally }
+import ./fixtures { unplayed_years }
 import ./league { League, Season, Service, Thresholds }
 import ./milestones { Dates, Milestone }
 import ./moves { Kind, Move, Name, Refusal }
@@ -88,6 +89,7 @@ fn Rules.threshold(self, right: Right) -> Service? {
 }
 
 fn Rules.league(self) -> League {
+  seasons = @seasons[..@listed].map(span => span.season())
   League {
     days_per_year: @year,
     option_years: @option_years,
@@ -103,7 +105,8 @@ fn Rules.league(self) -> League {
       refuse_trade: @threshold(:refuse_trade),
       refuse_trade_with_club: @service(@with_club),
     },
-    seasons: @seasons[..@listed].map(span => span.season()),
+    seasons,
+    years_without_season: unplayed_years(seasons),
   }
 }
 
