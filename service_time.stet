@@ -20,6 +20,7 @@ pub type League = leagues.League
 pub type Thresholds = leagues.Thresholds
 pub type Calendar = leagues.Calendar
 pub type Season = leagues.Season
+pub type Clubs = leagues.Clubs
 pub type Service = leagues.Service
 pub type ServiceYears = leagues.ServiceYears
 pub type DaysInYear = leagues.DaysInYear

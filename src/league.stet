@@ -1,6 +1,7 @@
 // What a league's statisticians supply: its thresholds and its calendar of seasons.
 import json { Json }
 import time { Date }
+import ./moves { Name }
 
 // A date as a count of days, which is what the arithmetic uses.
 pub type Day = time.DayNumber
@@ -26,6 +27,10 @@ pub type Calendar = List<Season>
     every i in 1..it.size { it[i - 1].last.day_number() < it[i].first.day_number() },
     "must be in order, and can't overlap"
 
+// With two, there's always a club that a player could be traded to.
+pub type Clubs = List<Name>
+  where it.any(name => name != it[0]), "needs at least two different names"
+
 // The service that earns each right. A league leaves out a right that it doesn't have.
 pub data Thresholds {
   arbitration: Service? = none,
@@ -46,6 +51,7 @@ pub data League {
   rights: Thresholds,
   seasons: Calendar,
   years_without_season: List<Int> = [],  // in any order, to show that no season was forgotten
+  clubs: Clubs? = none,                  // with no list, any name is a club
 }
   where rights.has_days_below(days_per_year), "a threshold's days must be fewer than days_per_year",
     first_wrong_year(seasons, years_without_season) is none,

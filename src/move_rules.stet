@@ -1,7 +1,7 @@
 // When each move is allowed, and what it does to a player's file. It's written from the league's
 // own numbers, shares nothing with `Player.refusal` or `Player.make`, and is only for claims.
 import ./counts { Tally }
-import ./league { Day, Service }
+import ./league { Day, League, Service }
 import ./moves { Kind, Name }
 import ./passing_days { has_opened, has_same_calendar, season_of }
 import ./player { Level, Player }
@@ -24,7 +24,14 @@ spec fn has_no_paperwork(player: Player) -> Bool {
     and player.consented_to_trade_on.is_empty()
 }
 
+// Whether the league lists its clubs, and this names another.
+pub spec fn is_unlisted(league: League, club: Name?) -> Bool {
+  league.clubs is some(listed) and club is some(name) and not listed.has(name)
+}
+
 pub spec fn is_allowed(player: Player, kind: Kind, club: Name?) -> Bool {
+  if is_unlisted(player.league, club) { return false }
+
   is_signed = player.level is not :unsigned
   is_in_season = has_opened(player.league.seasons, season_of(player), player.today + 1)
   match kind {

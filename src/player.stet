@@ -4,7 +4,7 @@
 import time { Date }
 import ./counts { Counts, Tally }
 import ./league { Day, League, Season }
-import ./move_rules { has_made, holds, is_allowed, is_newcomer, is_recent, meets }
+import ./move_rules { has_made, holds, is_allowed, is_newcomer, is_recent, is_unlisted, meets }
 import ./moves { Kind, Name, Refusal }
 import ./passing_days { has_counted_days, has_opened, has_same_calendar, has_same_file }
 import ./rights { Right }
@@ -44,6 +44,9 @@ pub type Player {
     @counts.current == Tally {}
   }
   claim @service_at_joining <= @counts.service()
+  // He never belongs to a club that the league doesn't have, or has agreed to go to one.
+  claim not is_unlisted(@league, @club)
+  claim every club, _ in @consented_to_trade_on { not is_unlisted(@league, club) }
   // Nobody is kept down on option without an option year to pay for it.
   claim if @level is :optioned { @counts.has_option() }
   claim every method { @counts.service() >= (old @counts).service() }

@@ -3,16 +3,16 @@ import json { Json }
 import time { Date }
 import ./book { Book }
 import ./counts { Tally }
-import ./league { Season, Service }
+import ./league { League, Season, Service }
 import ./milestones { Milestone, milestones }
-import ./move_rules { holds, is_allowed }
+import ./move_rules { holds, is_allowed, is_unlisted }
 import ./moves { Kind, Move, Name, Refusal }
 import ./player { Level, Player }
 
 pub data SeasonLine { season: Season, tally: Tally }
 
 // A move that has no `refusal` is permitted. With no `club`, that goes for any new club that has no
-// line of its own.
+// line of its own, out of those that the league has.
 pub data Verdict { move: Kind, club: Name?, refusal: Refusal? }
 
 pub data Report {
@@ -46,7 +46,7 @@ pub fn report(book: Book, name: Name, date: Date) -> Report {
   claim if succeeds {
     every verdict in result.moves {
       every move: Move {
-        if permits(result, verdict, move) {
+        if permits(book.player_on(name, date).league, result, verdict, move) {
           is_allowed(book.player_on(name, date), move.kind, move.club)
         }
       }
@@ -64,6 +64,13 @@ pub fn report(book: Book, name: Name, date: Date) -> Report {
     every verdict in result.moves {
       verdict.refusal is none
         or not is_allowed(book.player_on(name, date), verdict.move, verdict.club)
+    }
+  }
+
+  // No line is about a club that the league doesn't have.
+  claim if succeeds {
+    every verdict in result.moves {
+      not is_unlisted(book.player_on(name, date).league, verdict.club)
     }
   }
 
@@ -94,8 +101,9 @@ spec fn shows_counts(report: Report, player: Player) -> Bool {
 }
 
 // Whether this line of a report tells its reader that he may make the move.
-spec fn permits(report: Report, verdict: Verdict, move: Move) -> Bool {
-  is_new_club = move.club is none or move.club != report.club
+spec fn permits(league: League, report: Report, verdict: Verdict, move: Move) -> Bool {
+  is_new_club =
+    move.club is none or (move.club != report.club and not is_unlisted(league, move.club))
   verdict.refusal is none
     and verdict.move == move.kind
     and (if verdict.club is none { is_new_club } else { move.club == verdict.club })
