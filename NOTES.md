@@ -3,8 +3,6 @@
 ## Open questions about the spec
 SPEC.md is a brief, so these were decided by the way that Major League Baseball works.
 
-6. **Should the league list its clubs?** It doesn't, so any spelling is a club. A veteran who signs
-   again with `owls` for `Owls` loses his years with the club, and so his veto, with no warning.
 10. **Does `refuse_trade_with_club` give a veto by itself?** Here it's ignored unless the league has
     `refuse_trade` too, which may be 0 years. The alternative is to refuse such a league.
 11. **May free agency be elected on the day after the calendar ends?** Here it may, since that day is
@@ -23,6 +21,7 @@ SPEC.md is a brief, so these were decided by the way that Major League Baseball 
    stays at the top level gains each right on the date that was projected.
 8. No report is given, and no move is accepted, later than the day after the last listed season.
 9. A year between two listed seasons goes unplayed only if the league says so.
+10. Where the league lists its clubs, no player ever belongs to another.
 
 ## Other rules
 - A move takes effect at the start of its day, and the day counts by where its last move left him.
@@ -45,6 +44,8 @@ SPEC.md is a brief, so these were decided by the way that Major League Baseball 
 - Waivers and consent to a demotion are spent by any demotion. They and consent to a trade are void
   once he is traded or leaves his club.
 - A player who may refuse a demotion may refuse an outright too.
+- If he may refuse a trade, its general line says that he has to consent, and each club that he has
+  agreed to has a line of its own. That's so even if he has agreed to every listed club.
 - Time with a club starts again at a trade, or when he signs with a different club. A short option's
   credit goes to the club that he has when the season ends, and is dated on its last day.
 - Arbitration and free agency begin on the day after the season in which the service is reached. The
@@ -52,6 +53,6 @@ SPEC.md is a brief, so these were decided by the way that Major League Baseball 
 - Free agency can be elected only between seasons. Arbitration is still shown as held after it.
 - An unsigned player keeps his counts, and has no projected dates.
 - A season lasts at most 366 days.
-- A year that's repeated in `years_without_season` counts once.
+- A repeat in `years_without_season` or `clubs` counts once. The names in `clubs` aren't trimmed.
 - Seasons outside the calendar are estimated to repeat those of its nearest twelve months, so a league
   that plays several a year has to list a whole year's.

@@ -39,6 +39,7 @@ bad input, and 3 if the output couldn't be written.
 | `rights` | The service, as `{"years": 2, "days": 118}`, that earns `arbitration`, `free_agency`, `refuse_outright`, `refuse_demotion` and `refuse_trade`. `refuse_trade_with_club` is how much of the last must be with his present club. Leave out any that the league lacks |
 | `seasons` | The `first` and `last` day of each season, in order |
 | `years_without_season` | Just those calendar years, between the first season's opening and the last's, in which no listed season opens. In any order, and empty if it's left out |
+| `clubs` | At least two different names, none blank. A move that names any other club, compared exactly, is refused as `unknown_club`, and a report's lines for signings and trades are about these clubs. If it's left out, any name is a club, even a misspelled one |
 
 A league whose `years_without_season` is wrong is bad input, and the message names the earliest year
 that's missing or doesn't belong. That catches a season that was left out by mistake, but it can't
@@ -106,6 +107,8 @@ Proved, for any league and any moves:
   file only by its own move, dated that day. A demotion spends the waivers and the consent to it, and
   a trade or the end of a contract voids every paper. His time with a club starts again only when he
   joins a different one.
+- **Clubs.** Where the league lists its clubs, no player ever belongs to another or has a consent on
+  file for one, and no line of a report's moves names one.
 - **Moves.** On a date that the calendar covers, and that isn't before his last move, a move is
   accepted exactly when the rules allow it. It changes no other player, and a refused move changes
   nothing.
@@ -113,8 +116,8 @@ Proved, for any league and any moves:
   Its caller hears of just the refused ones, in that order.
 - **Reports.** A report has his level, service and option years, and says truly whether he holds each
   right that it lists. It has a line for every move but paperwork. A move that it shows as permitted
-  would be accepted that day, and it refuses none that would be. A trade's general line is about a
-  club that he hasn't agreed to.
+  would be accepted that day, and it refuses none that would be. A general line is about the league's
+  clubs, and a trade's is about one that he hasn't agreed to.
 
 The rules that the proofs hold the code to are written out in
 [src/passing_days.stet](src/passing_days.stet) and [src/move_rules.stet](src/move_rules.stet). The

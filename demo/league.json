@@ -13,6 +13,7 @@
     "refuse_trade": {"years": 10},
     "refuse_trade_with_club": {"years": 5}
   },
+  "clubs": ["Herons", "Owls", "Pilots"],
   "seasons": [
     {"first": "2015-04-05", "last": "2015-10-04"},
     {"first": "2016-04-03", "last": "2016-10-02"},

@@ -1,4 +1,5 @@
 import ./fixtures { date, majors, move }
+import ./moves { Kind }
 
 fn unsorted() -> List<Move> {
   [
@@ -32,4 +33,14 @@ test "a refused move doesn't even move his clock on" {
   expect book.record(move("2012-04-01", "Ann", :promote)) fails Refusal.already_up
   book.record(move("2011-04-01", "Ann", :demote))
   expect book.record(move("2011-03-31", "Ann", :injure)) fails Refusal.out_of_order
+}
+
+test "an unknown club comes after the reasons about dates, and before the rest" {
+  var book = Book.new(League { ..majors(), clubs: ["Owls", "Bats"] })
+  book.record(move("2010-04-01", "Ann", :sign_major, "Owls"))
+  kind = each(Kind.sign_major, Kind.sign_minor, Kind.trade, Kind.consent_trade)
+  expect book.record(move("2025-10-02", "Ann", kind, "Cats")) fails Refusal.outside_calendar
+  expect book.record(move("2010-03-31", "Ann", kind, "Cats")) fails Refusal.out_of_order
+  expect book.record(move("2021-05-01", "Ann", kind, "Cats")) fails Refusal.unknown_club
+  expect book.record(move("2021-05-01", "Bo", kind, "Cats")) fails Refusal.unknown_club
 }

@@ -105,6 +105,11 @@ fn wrong_year_error(text: Str) -> json.Error {
   json.Error { path: "years_without_season", reason }.with_logged_path("years_without_season")
 }
 
+pub fn League.has_club(self, name: Name) -> Bool {
+  listed = @clubs else return true
+  listed.has(name)
+}
+
 pub fn League.days_in(self, service: Service) -> Int {
   service.years * @days_per_year + service.days
 }

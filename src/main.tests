@@ -285,8 +285,6 @@ test "a year in which a season only ends has no season" with scenarios {
   })
 }
 
-const three_clubs = `["Herons", "Owls", "Pilots"]`
-
 // Al has ten years with Owls, signs with this club, and is then traded without his consent.
 fn check_signing_with(club: Str) -> CommandResult {
   set_moves([
@@ -300,7 +298,6 @@ fn check_signing_with(club: Str) -> CommandResult {
 
 test "a misspelled club is refused if the league lists its clubs" with scenarios {
   with_demo(() => {
-    set_in_league("clubs", three_clubs)
     expect check_signing_with("owls") == CommandResult {
       exit_code: 1,
       stdout: "4 moves, 2 refused\n",
@@ -314,14 +311,13 @@ test "a misspelled club is refused if the league lists its clubs" with scenarios
       stderr: "moves:5: 2026-07-01 trade Al is refused: he has to consent first\n",
     }
 
-    write_file("league", demo_league.replace("\"clubs\": {three_clubs},", ""))
+    write_file("league", demo_league.replace(`"clubs": ["Herons", "Owls", "Pilots"],`, ""))
     expect check_signing_with("owls") == CommandResult { stdout: "4 moves, 0 refused\n" }
   })
 }
 
 test "he can't agree to go, or be traded, to a club that isn't listed" with scenarios {
   with_demo(() => {
-    set_in_league("clubs", three_clubs)
     set_moves([
       "2015-01-12,Al,sign_major,Owls",
       "2026-06-29,Al,consent_trade,Heron",

@@ -25,6 +25,7 @@ data Rules {
   seasons: List<Span>,  // those that are listed, and then enough estimates to earn any right
   listed: Int,
   earlier: Span,  // the estimate of the season before the first
+  clubs: List<Name>?,
 }
 
 data Span { first: Int, last: Int }
@@ -70,6 +71,16 @@ fn draw_rules(edit rng: Rng) -> Rules {
     seasons,
     listed,
     earlier,
+    clubs: draw_clubs(edit rng),
+  }
+}
+
+// Moves name Owls, Bats and Cats. A report's general lines are judged for Strangers.
+fn draw_clubs(edit rng: Rng) -> List<Name>? {
+  match rng.below(3) {
+    0 => none
+    1 => ["Owls", "Bats", "Cats", "Strangers"]
+    else => ["Owls", "Bats", "cats", "Strangers"]
   }
 }
 
@@ -107,6 +118,7 @@ fn Rules.league(self) -> League {
     },
     seasons,
     years_without_season: unplayed_years(seasons),
+    clubs: @clubs,
   }
 }
 
@@ -208,6 +220,10 @@ fn Model.shows(self, paper: Paper) -> Bool {
 fn Model.objection(self, kind: Kind, club: Str) -> Refusal? {
   is_signing = kind is :sign_major | :sign_minor
   if not @rules.covers(@today) { return :outside_calendar }
+  if kind.names_club and @rules.clubs is some(clubs) and not clubs.has(club) {
+    return :unknown_club
+  }
+
   if @level is :unsigned {
     return if is_signing { none } else { :unsigned }
   }

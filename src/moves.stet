@@ -31,6 +31,7 @@ pub data Move { date: Date, player: Name, kind: Kind, club: Name? }
 pub table Refusal           | message: Str {
   outside_calendar          | "the league's calendar doesn't reach that date"
   out_of_order              | "a later move of his is already recorded"
+  unknown_club              | "the league has no such club"
   unsigned                  | "he isn't under contract"
   already_signed            | "he is already under contract"
   already_up                | "he is already at the top level"

@@ -230,10 +230,11 @@ fn Player.trade_refusal(self, club: Name?) -> Refusal? {
 }
 
 // Says why this move can't be made today, or returns none if it can. With no `club`, a move that
-// names one is judged for a club that his record has nothing to do with.
+// names one is judged for a club of the league's that his record has nothing to do with.
 pub fn Player.refusal(self, kind: Kind, club: Name? = none) -> Refusal? {
   claim (result is none) == is_allowed(self, kind, club)
 
+  if club is some(name) and not @league.has_club(name) { return :unknown_club }
   if @level is :unsigned {
     return if kind is :sign_major | :sign_minor { none } else { :unsigned }
   }
@@ -306,7 +307,7 @@ pub fn Player.make(edit self, kind: Kind, club: Name? = none) fails Refusal {
 
 // His time with a club runs on if he signs with it again, with no other club in between.
 fn Player.join(edit self, club: Name?) {
-  proved require is_fair_transfer(self, club)
+  proved require is_fair_transfer(self, club) and not is_unlisted(@league, club)
 
   if club != @club { @service_at_joining = @counts.service() }
   @club = club

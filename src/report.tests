@@ -36,3 +36,14 @@ test "a released player has no club, and can only be signed" {
   ann = report(book, "Ann", date("2025-10-01"))
   expect ann.club is none and permitted(ann) == ["sign_major", "sign_minor"]
 }
+
+test "the lines for signings and trades are about the listed clubs" {
+  var book = Book.new(League { ..majors(), clubs: ["Owls", "Bats"] })
+  expect permitted(report(book, "Ann", date("2010-04-01"))) == ["sign_major", "sign_minor"]
+  book.record(move("2010-04-01", "Ann", :sign_major, "Owls"))
+  expect permitted(report(book, "Ann", date("2010-04-01"))).has("trade")
+
+  book.record(move("2021-05-01", "Ann", :consent_trade, "Bats"))
+  expect book.record(move("2021-05-01", "Ann", :consent_trade, "Cats")) fails Refusal.unknown_club
+  expect permitted(report(book, "Ann", date("2021-05-01"))) == ["injure", "release", "trade Bats"]
+}
