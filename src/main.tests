@@ -347,3 +347,21 @@ test "a league's clubs are at least two different names, and none is blank" with
     expect run_command("check league moves") == CommandResult { stdout: "18 moves, 0 refused\n" }
   })
 }
+
+test "years with a club can't be asked for a veto that the league lacks" with scenarios {
+  with_demo(() => {
+    set_moves(["2015-01-12,Al,sign_major,Owls", "2026-07-01,Al,trade,Herons"])
+    set_in_league("rights", `{"refuse_trade_with_club": {"years": 5}}`)
+    expect_bad_league(`"rights": refuse_trade_with_club needs refuse_trade, which may be 0 years`)
+
+    set_in_league(
+      "rights",
+      `{"refuse_trade_with_club": {"years": 5}, "refuse_trade": {"years": 0}}`,
+    )
+    expect run_command("check league moves") == CommandResult {
+      exit_code: 1,
+      stdout: "2 moves, 1 refused\n",
+      stderr: "moves:3: 2026-07-01 trade Al is refused: he has to consent first\n",
+    }
+  })
+}
