@@ -1,5 +1,6 @@
 import random
-import ./fixtures { date, majors }
+import ./fixtures { date, majors, signed }
+import ./milestones { Milestone, milestones }
 
 const one_season = `{"first": "2024-04-01", "last": "2024-09-30"}`
 
@@ -103,4 +104,32 @@ test "a skipped year may be named twice, but the field has to be spelled right" 
   expect problem("", seasons, `, "years_without_season": [2023, 2023]`) == "none"
   expect problem("", seasons, `, "years_without_season": [20230, 2023]`).contains("has 20230,")
   expect problem("", seasons, `, "years_without_seasons": [2023]`).contains("isn't allowed")
+}
+
+const threshold_names: List<Text> = [
+  "arbitration", "free_agency", "refuse_outright", "refuse_demotion", "refuse_trade",
+  "refuse_trade_with_club",
+]
+
+// Returns none if a league with these thresholds is refused.
+fn rookie_milestones(rights: [Text]) -> List<Milestone>? {
+  league = League.from_json(league_json(rights.join(", "), one_season)) catch _ { return none }
+  milestones(signed("2024-04-01", :sign_major, league))
+}
+
+test "no threshold of a league that's read is ignored" (seed: u32) {
+  var rng = random.new(seed)
+  for name in threshold_names {
+    others = threshold_names.filter(other => other != name and rng.below(2) == 0)
+    rights = others.map(other => "\"{other}\": \{\"years\": 0}")
+    at_zero = rookie_milestones(rights + ["\"{name}\": \{\"years\": 0}"])
+    expect at_zero is not none
+
+    for service in [`{"years": 0, "days": 1}`, `{"years": 5}`] {
+      raised = rookie_milestones(rights + ["\"{name}\": {service}"])
+      expect raised != at_zero
+      expect (raised is none)
+        == (name == "refuse_trade_with_club" and not others.has("refuse_trade"))
+    }
+  }
 }
