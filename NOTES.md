@@ -1,13 +1,9 @@
 # Notes
 
 ## Open questions about the spec
-SPEC.md is a brief, so these were decided by the way that Major League Baseball works.
-
-10. **Does `refuse_trade_with_club` give a veto by itself?** Here it's ignored unless the league has
-    `refuse_trade` too, which may be 0 years. The alternative is to refuse such a league.
-11. **May free agency be elected on the day after the calendar ends?** Here it may, since that day is
-    taken to be between seasons. If the next season opens on that very day, the election is refused
-    only once that season is listed. No count is affected until then.
+1. **May free agency be elected on the day after the calendar ends?** Here it may, since that day is
+   taken to be between seasons. If the next season opens on that very day, the election is refused
+   only once that season is listed. No count is affected until then.
 
 ## Rules that must always hold
 1. A player never earns more than a full year's service in one season.

@@ -36,7 +36,7 @@ bad input, and 3 if the output couldn't be written.
 | `option_days` | The days on option in one season that use an option year |
 | `credits_short_options` | Whether fewer days than that count as service when the season ends. False if it's left out |
 | `waiver_days`, `consent_days` | How long cleared waivers and a consent last, counting their first day |
-| `rights` | The service, as `{"years": 2, "days": 118}`, that earns `arbitration`, `free_agency`, `refuse_outright`, `refuse_demotion` and `refuse_trade`. `refuse_trade_with_club` is how much of the last must be with his present club. Leave out any that the league lacks |
+| `rights` | The service, as `{"years": 2, "days": 118}`, that earns `arbitration`, `free_agency`, `refuse_outright`, `refuse_demotion` and `refuse_trade`. `refuse_trade_with_club` is how much of the last must be with his present club, and more than zero of it is bad input without `refuse_trade`, which may be 0 years. Leave out any that the league lacks |
 | `seasons` | The `first` and `last` day of each season, in order |
 | `years_without_season` | Just those calendar years, between the first season's opening and the last's, in which no listed season opens. In any order, and empty if it's left out |
 | `clubs` | At least two different names, none blank. A move that names any other club, compared exactly, is refused as `unknown_club`, and a report's lines for signings and trades are about these clubs. If it's left out, any name is a club, even a misspelled one |
@@ -90,6 +90,9 @@ fn can_demote(league_json: Str, signed: Date, today: Date) -> Bool {
 
 `replay` records a whole list of moves, which `read_moves` can read from CSV.
 
+`League.from_json` fails for any league that the command calls bad input. Building such a `League` in
+code panics.
+
 ## What's proved, and what's tested
 Proved, for any league and any moves:
 - **Days.** Each day of a listed season counts once, by the player's level: toward service at the top
@@ -131,6 +134,7 @@ Only tested, by examples and against a day-by-day model of generated leagues wit
 - Which reason a refusal gives.
 - The rest of a report: his club, his injury, its season lines, and which rights and clubs it lists.
 
-Checked as the files are read: that a league's numbers and calendar make sense, and that a move has a
-club just when it needs one. Reading the files, printing and the exit codes are tested by examples. A
-million moves take about 1.5 s and 200 MB.
+Checked as a league or a move is read or built: that the league's numbers, thresholds, calendar,
+`years_without_season` and `clubs` make sense, and that a move has a club just when it needs one. Those
+checks, reading the files, printing and the exit codes are only tested. A million moves take about
+1.5 s and 200 MB.

@@ -40,6 +40,8 @@ pub data Thresholds {
   refuse_trade: Service? = none,
   refuse_trade_with_club: Service = Service { years: 0 },  // the part that's with his present club
 }
+  where refuse_trade is not none or refuse_trade_with_club == Service { years: 0 },
+    "refuse_trade_with_club needs refuse_trade, which may be 0 years"
 
 pub data League {
   days_per_year: DaysInYear,  // the days that make a full year of service

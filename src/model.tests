@@ -59,6 +59,8 @@ fn draw_rules(edit rng: Rng) -> Rules {
     seasons.extend(repeated.map(span => span.years_later(years)))
   }
 
+  thresholds = List.filled_by(Right.all.size, _ => draw_threshold(edit rng))
+  has_veto = thresholds[Int(Right.refuse_trade)] is not none
   Rules {
     year: 1 + rng.below(8),
     option_years: rng.below(4),
@@ -66,8 +68,8 @@ fn draw_rules(edit rng: Rng) -> Rules {
     credits: rng.below(2) == 0,
     waiver_days: 1 + rng.below(4),
     consent_days: 1 + rng.below(4),
-    thresholds: List.filled_by(Right.all.size, _ => draw_threshold(edit rng)),
-    with_club: if rng.below(4) == 0 { 0 } else { 1 + rng.below(9) },
+    thresholds,
+    with_club: if not has_veto or rng.below(4) == 0 { 0 } else { 1 + rng.below(9) },
     seasons,
     listed,
     earlier,
