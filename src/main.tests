@@ -365,3 +365,19 @@ test "years with a club can't be asked for a veto that the league lacks" with sc
     }
   })
 }
+
+test "player labels two seasons of one year by their first days" with scenarios {
+  expected = """
+    Season      Top days  Option days  Service days  Option year
+    2025-03-01  92        0            92            -
+    2025-09-01  91        0            91            -
+
+    """
+  with_demo(() => {
+    spring = `{"first": "2025-03-01", "last": "2025-05-31"}`
+    autumn = `{"first": "2025-09-01", "last": "2025-11-30"}`
+    set_in_league("seasons", "[{spring}, {autumn}]")
+    set_moves(["2025-02-01,Al,sign_major,Owls"])
+    expect run_command("player league moves Al --on 2025-12-01").stdout.contains(expected)
+  })
+}
