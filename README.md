@@ -23,6 +23,9 @@ Service of 2.097 is 2 years and 97 days. A report takes in the moves of its day,
 before it. Projected dates suppose that he's at the top level from that day on, and "about" marks one
 in a season that the calendar doesn't list yet. `player` and `roster` also take `--json`.
 
+`player` labels each season line by its year. If two of them open in one year, it labels every line by
+its first day.
+
 A refused move is printed on standard error and left out. The exit code is 1 if there were any, 2 for
 bad input, and 3 if the output couldn't be written.
 

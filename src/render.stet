@@ -53,7 +53,7 @@ pub fn player_text(report: Report) -> Text {
   summary
     + section(
       ["Season", "Top days", "Option days", "Service days", "Option year"],
-      report.seasons.map(line => season_row(line)),
+      season_rows(report.seasons),
     )
     + section(
       ["Right", "Has it", "Service reached"],
@@ -66,10 +66,15 @@ fn section(header: List<Text>, rows: List<List<Text>>) -> Text {
   if rows.is_empty() { "" } else { "\n" + unicode.format_table([header] + rows, []) }
 }
 
-fn season_row(line: SeasonLine) -> List<Text> {
+fn season_rows(lines: [SeasonLine]) -> List<List<Text>> {
+  repeats_year = Set.of(lines.map(line => line.season.first.year)).size < lines.size
+  lines.map(line => season_row(line, shows_first_day: repeats_year))
+}
+
+fn season_row(line: SeasonLine, shows_first_day: Bool) -> List<Text> {
   tally = line.tally
   [
-    "{line.season.first.year}",
+    if shows_first_day { "{line.season.first}" } else { "{line.season.first.year}" },
     "{tally.top_days}",
     "{tally.option_days}",
     "{tally.service}",
