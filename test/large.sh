@@ -1,6 +1,6 @@
 #!/bin/sh
-# Runs each command on more than a real league's whole history: 151 seasons, 25,000 players and a
-# million moves.
+# Runs each command on more than a real league's whole history: 151 seasons, as many clubs, 25,000
+# players and a million moves.
 set -eu
 
 awk 'BEGIN {
@@ -9,6 +9,8 @@ awk 'BEGIN {
   printf "\"free_agency\": {\"years\": 6}, \"refuse_trade\": {\"years\": 10}}, \"seasons\": ["
   for (year = 1877; year <= 2027; year++)
     printf "%s{\"first\": \"%d-04-01\", \"last\": \"%d-09-30\"}", (year > 1877 ? "," : ""), year, year
+  printf "], \"clubs\": [\"Club\""
+  for (year = 1877; year <= 2026; year++) printf ", \"Club%d\"", year
   print "]}"
 }' > league.json
 
