@@ -30,7 +30,9 @@ pub fn Book.player_on(self, name: Str, date: Date) -> Player fails Refusal {
   claim succeeds == @can_reach(name, date)
   claim if succeeds { result.today == date.day_number() }
   claim if succeeds and @players.get(name) is some(was) {
-    has_counted_days(was, result) and has_same_file(was, result)
+    has_counted_days(was, result)
+      and has_same_file(was, result)
+      and result.counts.service() >= was.counts.service()
   }
 
   claim if succeeds and not @players.has(name) { is_newcomer(result) }

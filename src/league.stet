@@ -88,6 +88,7 @@ fn Thresholds.has_days_below(self, limit: Int) -> Bool {
 // A field that isn't known is an error, since a misspelled right would otherwise just vanish.
 pub fn League.from_json(text: Str) -> League fails json.Error {
   json.decode_strict<League>(text) catch e {
+    // This is how the message of League's rule about its years begins.
     fail if e.reason.starts_with("years_without_season") { wrong_year_error(text) } else { e }
   }
 }
@@ -170,10 +171,9 @@ pub fn League.covers(self, date: Date) -> Bool {
   claim if @has_run_out(date.day_number()) { not result }
   claim if @seasons[0].first <= date and not @has_run_out(date.day_number()) { result }
 
-  // A very long season overlaps the estimate before it, and what's listed comes first.
-  if date >= @seasons[0].first {
-    return time.days_between(@seasons[@seasons.size - 1].last, date) <= 1
-  }
+  if date.day_number() > @seasons[@seasons.size - 1].last.day_number() + 1 { return false }
 
+  // A very long season overlaps the estimate before it, and what's listed comes first.
+  if date >= @seasons[0].first { return true }
   not (@season_before() is some(before) and date <= before.last)
 }

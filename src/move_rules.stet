@@ -30,6 +30,8 @@ pub spec fn is_unlisted(league: League, club: Name?) -> Bool {
 }
 
 pub spec fn is_allowed(player: Player, kind: Kind, club: Name?) -> Bool {
+  opaque
+
   if is_unlisted(player.league, club) { return false }
 
   is_signed = player.level is not :unsigned
