@@ -30,7 +30,7 @@ pub spec fn is_unlisted(league: League, club: Name?) -> Bool {
 }
 
 pub spec fn is_allowed(player: Player, kind: Kind, club: Name?) -> Bool {
-  opaque
+  opaque  // Most proofs only pass its answer on, and are quicker for not looking inside.
 
   if is_unlisted(player.league, club) { return false }
 
