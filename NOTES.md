@@ -1,9 +1,12 @@
 # Notes
 
 ## Open questions about the spec
-1. **May free agency be elected on the day after the calendar ends?** Here it may, since that day is
-   taken to be between seasons. If the next season opens on that very day, the election is refused
-   only once that season is listed. No count is affected until then.
+1. **May carrying forward change the order of a veteran's `trade to` lines?** Here it may. They come
+   in the order that he first agreed to each club, counting consents that have lapsed, and a table of
+   balances has no place for those. So if his consent to Herons lapses before the table's date, and he
+   then agrees to Pilots and again to Herons, the whole record lists Herons first and the carried one
+   Pilots. The lines themselves are the same. Sorting them would mend it, but would change answers
+   that use no balances.
 
 ## Rules that must always hold
 1. A player never earns more than a full year's service in one season.
@@ -18,6 +21,13 @@
 8. No report is given, and no move is accepted, later than the day after the last listed season.
 9. A year between two listed seasons goes unplayed only if the league says so.
 10. Where the league lists its clubs, no player ever belongs to another.
+11. Carrying forward loses nothing. For a player with no paperwork dropped, the printed balances and
+    the moves from their date on give the same refusals and reports, from that date on, as the whole
+    record. Only his `balance`, earlier season lines and the dates of rights already held may differ
+    (but see question 1).
+12. A balance counts toward every limit and right: he never has less service than it gave him, or uses
+    more option years than it left him.
+13. No report is given, and no move is accepted, for anyone on a date before the balances.
 
 ## Other rules
 - A move takes effect at the start of its day, and the day counts by where its last move left him.
@@ -47,8 +57,15 @@
 - Arbitration and free agency begin on the day after the season in which the service is reached. The
   rights to refuse a move begin on the day after it's reached.
 - Free agency can be elected only between seasons. Arbitration is still shown as held after it.
+- The day after the calendar ends is between seasons, so free agency may be elected on it. If the next
+  season opens on that very day, the election is refused only once that season is listed.
 - An unsigned player keeps his counts, and has no projected dates.
 - A season lasts at most 366 days.
 - A repeat in `years_without_season` or `clubs` counts once. The names in `clubs` aren't trimmed.
 - Seasons outside the calendar are estimated to repeat those of its nearest twelve months, so a league
   that plays several a year has to list a whole year's.
+- A balance's `options_left` is plain digits, so `1.0` is bad input.
+- A right that his balance met, and that he loses by changing clubs, has dates when he earns it again.
+- Printed balances have each name exactly as it is, even one that a spreadsheet would take for a
+  formula. A name that was built in code with spaces around it loses them when the CSV is read.
+- The library won't carry a book forward to a date if it already has a move on or after that date.
