@@ -5,6 +5,7 @@ pub module
 
 import csv
 import time { Date }
+import ./src/balances
 import ./src/book as books
 import ./src/counts
 import ./src/league as leagues
@@ -30,6 +31,8 @@ pub type Kind = records.Kind
 pub type Name = records.Name
 pub type Sheet = moves_csv.Sheet
 pub type MissingColumn = moves_csv.MissingColumn
+pub type Balance = balances.Balance
+pub type BalanceFault = balances.BalanceFault
 
 // What its moves are replayed into.
 pub type Book = books.Book
@@ -38,6 +41,7 @@ pub type Player = player.Player
 pub type Level = player.Level
 pub type Counts = counts.Counts
 pub type Limits = counts.Limits
+pub type Prior = counts.Prior
 pub type Tally = counts.Tally
 
 // What's reported.

@@ -3,7 +3,7 @@ import time { Date }
 import ./league { League }
 import ./move_rules { has_made, is_allowed, is_newcomer }
 import ./moves { Move, Name, Refusal }
-import ./passing_days { has_counted_days, has_same_calendar, has_same_file, stand_alike }
+import ./passing_days { has_counted_days, has_same_start, has_same_file, stand_alike }
 import ./player { Player }
 
 pub type Book { league: Frozen<League>, pub readonly players: Map<Name, Player> = Map() }
@@ -93,7 +93,7 @@ pub fn Book.record(edit self, move: Move) fails Refusal {
 // If nothing but days has changed a player's level and counts, they're the same on any later day.
 proof fn later_days_count_alike(before: Book, after: Book, name: Name) {
   require before.players.has(name), after.players.has(name)
-  require has_same_calendar(before.players[name], after.players[name])
+  require has_same_start(before.players[name], after.players[name])
   require has_counted_days(before.players[name], after.players[name])
 
   claim every date: Date {

@@ -18,30 +18,34 @@ pub data Tally {
   used_option: Bool = false,
 }
 
+// What a balance says of the seasons before those that are tallied.
+pub data Prior { service: Size = 0, options_used: Size = 0 }
+
 // Service that was earned a day at a time from `first` to `last`, or all at once if they're the
 // same day. It brought the career's service to `total`.
 data Credit { first: Day, last: Day, total: Int }
 
 pub type Counts {
   pub readonly limits: Limits,
+  pub readonly prior: Prior,
   pub readonly finished: List<Tally> = [],
   pub readonly current: Tally = Tally {},  // between seasons, this is the coming one
-  pub readonly finished_service: Size = 0,
-  finished_options: Size = 0,
+  pub readonly finished_service: Size,
+  finished_options: Size,
   credits: List<Credit> = [],
 }
   // A season earns its top-level days, and never more than a full year.
   claim @current.service == min(@current.top_days, @limits.days_per_year)
   claim @current.used_option == (@current.option_days >= @limits.option_days)
   claim every tally in @finished { is_settled(tally, @limits) }
-  claim @finished_service == @finished.sum(tally => tally.service)
+  claim @finished_service == @prior.service + @finished.sum(tally => tally.service)
   // Each season uses one option year or none, and he never uses more than he has.
-  claim @finished_options == @finished.count(tally => tally.used_option)
+  claim @finished_options == @prior.options_used + @finished.count(tally => tally.used_option)
   claim @finished_options + (if @current.used_option { 1 } else { 0 }) <= @limits.option_years
   // Nothing that was counted is taken back.
   claim every method { @service() >= (old self).service() }
   claim every method { @options_used() >= (old self).options_used() }
-  claim every method { @limits == old @limits }
+  claim every method { @limits == old @limits and @prior == old @prior }
 
 spec fn is_settled(tally: Tally, limits: Limits) -> Bool {
   is_short = tally.option_days < limits.option_days
@@ -50,7 +54,9 @@ spec fn is_settled(tally: Tally, limits: Limits) -> Bool {
     and tally.service == min(tally.top_days + credited, limits.days_per_year)
 }
 
-pub fn Counts.new(league: League) -> Counts {
+pub fn Counts.new(league: League, prior: Prior = Prior {}) -> Counts {
+  require prior.options_used <= league.option_years
+
   Counts {
     limits: Limits {
       days_per_year: league.days_per_year,
@@ -58,6 +64,9 @@ pub fn Counts.new(league: League) -> Counts {
       option_days: league.option_days,
       credits_short_options: league.credits_short_options,
     },
+    prior,
+    finished_service: prior.service,
+    finished_options: prior.options_used,
   }
 }
 
@@ -127,9 +136,12 @@ pub fn Counts.finish_season(edit self, last: Day) {
   @current = Tally {}
 }
 
-// Returns the day whose service brought him to `days` in all, or none if he hasn't that many.
+// Returns the day whose service brought him to `days` in all, or none if he hasn't that many, or
+// already had them in his balance.
 pub fn Counts.reached_on(self, days: Int) -> Day? {
   require days >= 1
+
+  if days <= @prior.service { return none }
 
   credit = try @credits.first_where(each => each.total >= days)
   max(credit.first, credit.last - (credit.total - days))

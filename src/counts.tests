@@ -48,3 +48,9 @@ test "each day of service has its date" {
   expect [1, 10, 11, 172].map(days => counts.reached_on(days)) == [some(1), 10, 15, 176]
   expect counts.reached_on(173) is none
 }
+
+test "the service in a balance has no dates" {
+  var counts = Counts.new(majors(), Prior { service: 100 })
+  counts.add_top_days(1, 10)
+  expect [100, 101, 110].map(days => counts.reached_on(days)) == [none, some(1), 10]
+}

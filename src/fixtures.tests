@@ -1,5 +1,6 @@
 // What the tests of several modules share.
 import time { Date }
+import ./balances { Balance }
 import ./league { League, Season, Service, Thresholds }
 import ./moves { Kind, Move, Name }
 import ./player { Player }
@@ -48,4 +49,18 @@ pub fn signed(on: Str, kind: Kind = :sign_major, league: League = majors()) -> P
 
 pub fn move(on: Str, player: Str, kind: Kind, club: Name? = none) -> Move {
   Move { date: date(on), player, kind, club }
+}
+
+// Al is 22 days short of five years, and has one option left.
+pub fn balance() -> Balance {
+  Balance {
+    date: date("2020-01-01"),
+    player: "Al",
+    club: "Owls",
+    level: :top,
+    is_injured: false,
+    service: Service { years: 4, days: 150 },
+    club_service: years(2),
+    options_left: 1,
+  }
 }

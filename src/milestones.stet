@@ -11,8 +11,8 @@ pub data Dates {
   is_estimate: Bool,  // the season isn't in the calendar yet
 }
 
-// A right that he holds has no dates if it takes no service. One that he doesn't hold has none if
-// he is unsigned, or couldn't gain it by the year 9999.
+// A right that he holds has no dates if it takes no service, or his balance already met it. One
+// that he doesn't hold has none if he is unsigned, or couldn't gain it by the year 9999.
 pub data Milestone { right: Right, is_held: Bool, dates: Dates? }
 
 // Returns one milestone for each right that the league has.
@@ -22,7 +22,7 @@ pub fn milestones(player: Player) -> List<Milestone> {
   Right.all.filter_map(right => {
     needed = try player.service_needed(right)
     is_held = player.has_right(right)
-    has_dates = needed > 0 and (is_held or player.level is not :unsigned)
+    has_dates = needed > player.counts.prior.service and (is_held or player.level is not :unsigned)
     Milestone { right, is_held, dates: if has_dates { dates(player, right, needed) } else { none } }
   })
 }

@@ -1,5 +1,6 @@
 import random
-import ./fixtures { date, majors, signed, unplayed_years, years }
+import ./balances { Balance }
+import ./fixtures { balance, date, majors, signed, unplayed_years, years }
 import ./league { League, Season, Service, Thresholds }
 
 fn milestone(player: Player, right: Right) -> Milestone {
@@ -62,6 +63,18 @@ test "a trade doesn't move the date of a veto that takes no years with the club"
   player.make(:consent_trade, "Bats")
   player.make(:trade, "Bats")
   expect milestone(player, :refuse_trade).dates == listed("2010-09-19", "2010-09-20")
+}
+
+test "a right that his balance meets has no dates, unless he has to earn it again" {
+  veteran = Balance { ..balance(), service: years(10), club_service: years(5) }
+  var player = Player.from_balance(Frozen.of(majors()), veteran)
+  player.advance_to(date("2021-01-01"))
+  expect milestones(player).all(each => each.is_held and each.dates is none)
+
+  player.make(:consent_trade, "Bats")
+  player.make(:trade, "Bats")
+  player.advance_to(date("2025-10-01"))
+  expect milestone(player, :refuse_trade).dates == listed("2025-09-19", "2025-09-20")
 }
 
 test "the longest season can be repeated, though its estimates overlap" {

@@ -1,9 +1,10 @@
 // When each move is allowed, and what it does to a player's file. It's written from the league's
 // own numbers, shares nothing with `Player.refusal` or `Player.make`, and is only for claims.
-import ./counts { Tally }
+import ./balances { Balance }
+import ./counts { Prior, Tally }
 import ./league { Day, League, Service }
 import ./moves { Kind, Name }
-import ./passing_days { has_opened, has_same_calendar, season_of }
+import ./passing_days { has_opened, has_same_start, season_of }
 import ./player { Level, Player }
 import ./rights { Right }
 
@@ -13,6 +14,26 @@ pub spec fn is_newcomer(player: Player) -> Bool {
     and player.club is none
     and not player.is_injured
     and player.service_at_joining == 0
+    and player.balance_date is none
+    and player.counts.prior == Prior {}
+    and player.counts.finished.is_empty()
+    and player.counts.current == Tally {}
+    and has_no_paperwork(player)
+}
+
+// Whether he stands just as this balance says, with no seasons since and no paperwork.
+pub spec fn stands_at(player: Player, balance: Balance) -> Bool {
+  year = player.league.days_per_year
+  prior = player.counts.prior
+  with_club = balance.club_service.years * year + balance.club_service.days
+  player.today == balance.date.day_number()
+    and player.balance_date == balance.date
+    and player.level == balance.level
+    and player.club == balance.club
+    and player.is_injured == balance.is_injured
+    and prior.service == balance.service.years * year + balance.service.days
+    and prior.service == player.service_at_joining + with_club
+    and prior.options_used + balance.options_left == player.league.option_years
     and player.counts.finished.is_empty()
     and player.counts.current == Tally {}
     and has_no_paperwork(player)
@@ -66,7 +87,7 @@ spec fn may_be_traded(player: Player, club: Name?) -> Bool {
 pub spec fn holds(player: Player, right: Right) -> Bool {
   rights = player.league.rights
   year = player.league.days_per_year
-  last_winter = player.counts.finished.sum(tally => tally.service)
+  last_winter = player.counts.prior.service + player.counts.finished.sum(tally => tally.service)
   now = last_winter + player.counts.current.service
   match right {
     :arbitration => meets(last_winter, rights.arbitration, year)
@@ -88,7 +109,7 @@ pub spec fn meets(days: Int, threshold: Service?, days_per_year: Int) -> Bool {
 
 // Whether `after` is just what this move makes of `before`.
 pub spec fn has_made(before: Player, kind: Kind, club: Name?, after: Player) -> Bool {
-  has_same_calendar(before, after)
+  has_same_start(before, after)
     and after.today == before.today
     and after.counts == before.counts
     and after.level == level_after(before, kind)
@@ -108,8 +129,8 @@ spec fn level_after(player: Player, kind: Kind) -> Level {
 }
 
 spec fn can_be_optioned(player: Player) -> Bool {
-  player.counts.current.used_option
-    or player.counts.finished.count(tally => tally.used_option) < player.league.option_years
+  used = player.counts.prior.options_used + player.counts.finished.count(tally => tally.used_option)
+  player.counts.current.used_option or used < player.league.option_years
 }
 
 spec fn is_injured_after(player: Player, kind: Kind) -> Bool {

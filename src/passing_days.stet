@@ -62,13 +62,17 @@ spec fn tally_of(player: Player, position: Int) -> Tally {
   player.counts.finished.get(position - player.first_season) else Tally {}
 }
 
-pub spec fn has_same_calendar(one: Player, other: Player) -> Bool {
-  identical(one.league, other.league) and one.first_season == other.first_season
+// Whether they're counted from the same season of one league, and from the same balance or none.
+pub spec fn has_same_start(one: Player, other: Player) -> Bool {
+  identical(one.league, other.league)
+    and one.first_season == other.first_season
+    and one.balance_date == other.balance_date
+    and one.counts.prior == other.counts.prior
 }
 
 // Whether they differ in nothing but what the passing of days changes.
 pub spec fn has_same_file(player: Player, later: Player) -> Bool {
-  has_same_calendar(player, later)
+  has_same_start(player, later)
     and later.club == player.club
     and later.service_at_joining == player.service_at_joining
     and later.is_injured == player.is_injured
@@ -79,7 +83,7 @@ pub spec fn has_same_file(player: Player, later: Player) -> Bool {
 
 // Counting days in two stretches is counting them in one.
 pub proof fn stretches_add_up(start: Player, middle: Player, end: Player) {
-  require has_same_calendar(start, middle)
+  require has_same_start(start, middle)
   require has_counted_days(start, middle), has_counted_days(middle, end)
 
   claim has_counted_days(start, end)
@@ -104,7 +108,7 @@ pub spec fn stand_alike(one: Player, other: Player) -> Bool {
 // The days leave no choice: two ways of counting them up to the same day agree.
 pub proof fn days_count_one_way(player: Player, one: Player, other: Player) {
   require has_counted_days(player, one), has_counted_days(player, other), one.today == other.today
-  require has_same_calendar(player, one), has_same_calendar(player, other)
+  require has_same_start(player, one), has_same_start(player, other)
 
   claim stand_alike(one, other)
 

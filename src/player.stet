@@ -2,11 +2,12 @@
 //
 // A move takes effect at the start of its day, so a day counts by where its last move left him.
 import time { Date }
-import ./counts { Counts, Tally }
+import ./balances { Balance, BalanceFault }
+import ./counts { Counts, Prior, Tally }
 import ./league { Day, League, Season }
 import ./move_rules { has_made, holds, is_allowed, is_newcomer, is_recent, is_unlisted, meets }
 import ./moves { Kind, Name, Refusal }
-import ./passing_days { has_counted_days, has_opened, has_same_calendar, has_same_file }
+import ./passing_days { has_counted_days, has_opened, has_same_start, has_same_file }
 import ./rights { Right }
 
 pub type Level =
@@ -18,8 +19,9 @@ pub type Level =
 
 pub type Player {
   pub readonly league: Frozen<League>,
-  pub readonly today: Day,          // the days before this one have been counted
-  pub readonly first_season: Size,  // where his first tally's season is in the calendar
+  pub readonly today: Day,                  // the days before this one have been counted
+  pub readonly first_season: Size,          // where his first tally's season is in the calendar
+  pub readonly balance_date: Date? = none,  // if he started from a balance
   pub readonly counts: Counts,
   pub readonly level: Level = :unsigned,
   pub readonly club: Name? = none,            // while he's unsigned, this is his last club
@@ -50,6 +52,9 @@ pub type Player {
   // Nobody is kept down on option without an option year to pay for it.
   claim if @level is :optioned { @counts.has_option() }
   claim every method { @counts.service() >= (old @counts).service() }
+  claim every method {
+    @balance_date == old @balance_date and @counts.prior == old @counts.prior
+  }
   claim every method { is_fair_demotion(old self, @level) }
   claim every method { is_fair_transfer(old self, @club) }
   // No paper is dated in the future, outlasts his contract, or is left over from a demotion.
@@ -116,6 +121,30 @@ pub fn Player.new(take league: Frozen<League>, date: Date) -> Player fails Refus
   first_season =
     league.seasons.find_where(season => today <= season.last.day_number()) else league.seasons.size
   Player { counts: Counts.new(league), league, today, first_season }
+}
+
+// A player who has earned this balance's counts in finished seasons.
+pub fn Player.from_balance(take league: Frozen<League>, balance: Balance) -> Player
+    fails BalanceFault {
+  claim succeeds == (balance.fault(league) is none)
+  claim if succeeds {
+    move_rules.stands_at(result, balance) and identical(result.league, league)
+  }
+
+  if balance.fault(league) is some(fault) { fail fault }
+
+  service = league.days_in(balance.service)
+  prior = Prior { service, options_used: league.option_years - balance.options_left }
+  newcomer = Player.new(league, balance.date) catch _ { panic("the calendar covers a balance") }
+  Player {
+    ..newcomer,
+    balance_date: balance.date,
+    counts: Counts.new(league, prior),
+    level: balance.level,
+    club: balance.club,
+    service_at_joining: service - league.days_in(balance.club_service),
+    is_injured: balance.is_injured,
+  }
 }
 
 // The position in the calendar of the season that's under way or comes next.
@@ -272,7 +301,7 @@ pub fn Player.make(edit self, kind: Kind, club: Name? = none) fails Refusal {
   claim if fails { identical(self, old self) }
 
   // Only the passing of days changes his counts.
-  claim @counts == old @counts and @today == old @today and has_same_calendar(old self, self)
+  claim @counts == old @counts and @today == old @today and has_same_start(old self, self)
   claim if kind is :trade { @level == old @level }
   claim if succeeds { has_made(old self, kind, club, self) }
 

@@ -1,4 +1,4 @@
-import ./fixtures { date, majors, signed }
+import ./fixtures { balance, date, majors, signed, years }
 
 fn Player.at(edit self, on: Str, kind: Kind, club: Name? = none) {
   @advance_to(date(on))
@@ -222,4 +222,19 @@ test "consent to a trade doesn't outlast the contract that it was given under" {
   expect not player.has_consented_to_trade("Bats")
   player.make(:sign_major, "Owls")
   expect player.make(:trade, "Bats") fails Refusal.needs_consent
+}
+
+test "an eleven-year man has his rights from the day of his balance" {
+  veteran = Balance { ..balance(), service: years(11), club_service: years(5) }
+  var player = Player.from_balance(Frozen.of(majors()), veteran)
+  expect player.make(:demote) fails Refusal.needs_consent
+  expect player.make(:trade, "Bats") fails Refusal.needs_consent
+  expect player.refusal(:elect_free_agency) is none
+  expect player.service_on("2020-04-11") == "11.010"
+}
+
+test "he has just the options that his balance left him" {
+  var player = Player.from_balance(Frozen.of(majors()), balance())
+  player.make(:demote)
+  expect player.at("2021-01-01", :demote) fails Refusal.needs_waivers_and_consent
 }

@@ -92,11 +92,13 @@ pub fn report(book: Book, name: Name, date: Date) -> Report {
 
 spec fn shows_counts(report: Report, player: Player) -> Bool {
   year = player.league.days_per_year
+  prior = player.counts.prior
   tallies = player.counts.finished + [player.counts.current]
   report.level == player.level
     and report.service.days < year
-    and report.service.years * year + report.service.days == tallies.sum(tally => tally.service)
-    and report.option_years_used == tallies.count(tally => tally.used_option)
+    and report.service.years * year + report.service.days
+      == prior.service + tallies.sum(tally => tally.service)
+    and report.option_years_used == prior.options_used + tallies.count(tally => tally.used_option)
     and report.option_years_used + report.option_years_left == player.league.option_years
 }
 
