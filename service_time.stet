@@ -33,6 +33,7 @@ pub type Sheet = moves_csv.Sheet
 pub type MissingColumn = moves_csv.MissingColumn
 pub type Balance = balances.Balance
 pub type BalanceFault = balances.BalanceFault
+pub type BadBalance = balances.BadBalance
 
 // What its moves are replayed into.
 pub type Book = books.Book
@@ -66,6 +67,16 @@ pub fn replay<E>(
   on_refusal: fn(Size, Refusal) fails E,
 ) -> Book fails E {
   books.replay(league, moves, through, on_refusal)
+}
+
+// Like `replay`, but goes on from a book, such as the one that `Book.from_balances` makes.
+pub fn replay_from<E>(
+  take book: Book,
+  moves: [Move],
+  through: Date?,
+  on_refusal: fn(Size, Refusal) fails E,
+) -> Book fails E {
+  books.replay_from(book, moves, through, on_refusal)
 }
 
 // Reports on a player at the start of `date`, after any moves of that day.

@@ -26,10 +26,19 @@ pub table BalanceFault  | message: Str {
   too_many_options      | "options_left is more than the league allows"
   out_of_options        | "he can't be optioned with no options left"
   injured_unsigned      | "an unsigned player can't be injured"
+  other_date            | "the date must be the same in every row"
+  repeated_player       | "this player already has a row"
 }
 
 pub BalanceFault is Shown {
   fn text(self) -> Text { @message }
+}
+
+// `position` is where the balance is among those that were given.
+pub data BadBalance { position: Size, fault: BalanceFault }
+
+pub BadBalance is Shown {
+  fn text(self) -> Text { "balances[{@position}]: {@fault.message}" }
 }
 
 // Says why no balance could have this date, or returns none if one could. A balance has no place

@@ -1,31 +1,60 @@
-// A league's players, built up from its moves.
+// A league's players, built up from their balances and its moves.
 import time { Date }
+import ./balances { BadBalance, Balance }
 import ./league { League }
-import ./move_rules { has_made, is_allowed, is_newcomer }
+import ./move_rules { has_made, is_allowed, is_newcomer, stands_at }
 import ./moves { Move, Name, Refusal }
 import ./passing_days { has_counted_days, has_same_start, has_same_file, stand_alike }
 import ./player { Player }
 
-pub type Book { league: Frozen<League>, pub readonly players: Map<Name, Player> = Map() }
+pub type Book {
+  pub readonly league: Frozen<League>,
+  pub readonly balances_date: Date? = none,  // if it started from any balances
+  pub readonly players: Map<Name, Player> = Map(),
+}
   claim every _, player in @players { identical(player.league, @league) }
 
 pub fn Book.new(take league: League) -> Book {
-  claim result.players.is_empty() and result.goes_by(old league)
+  claim result.players.is_empty() and result.goes_by(old league) and result.balances_date is none
 
   Book { league: Frozen.of(league) }
+}
+
+// Starts each of these players from his balance. With no balances, it's the same as `new`.
+pub fn Book.from_balances(take league: League, balances: [Balance]) -> Book fails BadBalance {
+  var book = Book.new(league)
+  book.balances_date = balances.first()?.date
+  for position, balance in balances {
+    if balance.date != book.balances_date { fail BadBalance { position, fault: :other_date } }
+    if book.players.has(balance.player) { fail BadBalance { position, fault: :repeated_player } }
+
+    player = Player.from_balance(book.league, balance) catch fault {
+      fail BadBalance { position, fault }
+    }
+
+    book.players[balance.player] = player
+  }
+
+  book
+}
+
+pub fn Book.starts_after(self, date: Date) -> Bool {
+  @balances_date is some(first) and date < first
 }
 
 pub spec fn Book.goes_by(self, league: League) -> Bool { @league == league }
 
 pub spec fn Book.has_run_out(self, date: Date) -> Bool { @league.has_run_out(date.day_number()) }
 
-// Whether the calendar covers this date, and none of his moves is later.
+// Whether the calendar covers this date, and neither the balances nor any move of his is later.
 pub spec fn Book.can_reach(self, name: Str, date: Date) -> Bool {
-  @league.covers(date) and not (@players.get(name) is some(was) and date.day_number() < was.today)
+  @league.covers(date)
+    and (@balances_date else date) <= date
+    and not (@players.get(name) is some(was) and date.day_number() < was.today)
 }
 
 // Returns a player as he stands at the start of `date`, after any moves of that day. It fails for a
-// date before his last move. Someone who has no moves is unsigned.
+// date before the balances or his last move. Someone who has no balance and no moves is unsigned.
 pub fn Book.player_on(self, name: Str, date: Date) -> Player fails Refusal {
   claim succeeds == @can_reach(name, date)
   claim if succeeds { result.today == date.day_number() }
@@ -36,6 +65,8 @@ pub fn Book.player_on(self, name: Str, date: Date) -> Player fails Refusal {
   }
 
   claim if succeeds and not @players.has(name) { is_newcomer(result) }
+
+  if @starts_after(date) and @league.covers(date) { fail Refusal.before_balances }
 
   var player = @players.get(name) else return Player.new(@league, date)
   player.advance_to(date)
@@ -53,6 +84,7 @@ pub fn Book.record(edit self, move: Move) fails Refusal {
   claim if not (old self).can_reach(move.player, move.date) { fails }
   claim if (old self).has_run_out(move.date) { fails }
   claim if fails { identical(self, old self) }
+  claim @balances_date == old @balances_date
   claim every other: Name {
     other == move.player or identical(@players.get(other), (old @players).get(other))
   }
@@ -80,9 +112,10 @@ pub fn Book.record(edit self, move: Move) fails Refusal {
     later_days_count_alike(old self, self, move.player)
   }
 
-  // He never loses service that he has earned.
+  // He never loses his balance, or service that he has earned.
   claim if (old @players).get(move.player) is some(was) {
-    @players[move.player].counts.service() >= was.counts.service()
+    has_same_start(was, @players[move.player])
+      and @players[move.player].counts.service() >= was.counts.service()
   }
 
   var player = @player_on(move.player, move.date)
@@ -110,16 +143,30 @@ proof fn later_days_count_alike(before: Book, after: Book, name: Name) {
   }
 }
 
-// Records the moves in order of date, and those of one day in the order given. It leaves out those
-// after `through`. `on_refusal` gets the position in `moves` of each one that's refused, and can
-// fail to stop the replay, which otherwise goes on without that move.
+// Replays the moves into a book that has no balances.
 pub fn replay<E>(
   take league: League,
   moves: [Move],
   through: Date?,
   on_refusal: fn(Size, Refusal) fails E,
 ) -> Book {
-  spec start = Book.new(old league)
+  claim if succeeds {
+    identical(result, replayed(Book.new(old league), moves, replay_order(moves, through)))
+  }
+
+  replay_from(Book.new(league), moves, through, on_refusal)
+}
+
+// Records the moves in order of date, and those of one day in the order given. It leaves out those
+// after `through`. `on_refusal` gets the position in `moves` of each one that's refused, and can
+// fail to stop the replay, which otherwise goes on without that move.
+pub fn replay_from<E>(
+  take book: Book,
+  moves: [Move],
+  through: Date?,
+  on_refusal: fn(Size, Refusal) fails E,
+) -> Book {
+  spec start = old book
   spec due = replay_order(moves, through)
   claim if succeeds { identical(result, replayed(start, moves, due)) }
 
@@ -130,7 +177,6 @@ pub fn replay<E>(
 
   claim if succeeds { tell.calls.size == refusals(start, moves, due).size } else { tell failed _ }
 
-  var book = Book.new(league)
   for at, position in replay_order(moves, through) {
     invariant identical(book, replayed(start, moves, due[..at]))
     invariant tell.calls.size == refusals(start, moves, due[..at]).size

@@ -30,6 +30,7 @@ pub data Move { date: Date, player: Name, kind: Kind, club: Name? }
 
 pub table Refusal           | message: Str {
   outside_calendar          | "the league's calendar doesn't reach that date"
+  before_balances           | "the balances are dated later"
   out_of_order              | "a later move of his is already recorded"
   unknown_club              | "the league has no such club"
   unsigned                  | "he isn't under contract"
