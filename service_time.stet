@@ -47,6 +47,7 @@ pub type Tally = counts.Tally
 
 // What's reported.
 pub type Report = reports.Report
+pub type BalanceLine = reports.BalanceLine
 pub type SeasonLine = reports.SeasonLine
 pub type Verdict = reports.Verdict
 pub type Milestone = milestones.Milestone

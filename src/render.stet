@@ -51,6 +51,7 @@ pub fn player_text(report: Report) -> Text {
     + "Option years: {report.option_years_used} used, {report.option_years_left} left.\n"
 
   summary
+    + balance_text(report)
     + section(
       ["Season", "Top days", "Option days", "Service days", "Option year"],
       season_rows(report.seasons),
@@ -60,6 +61,12 @@ pub fn player_text(report: Report) -> Text {
       report.rights.map(milestone => right_row(milestone)),
     )
     + section(["Move", "Today"], report.moves.map(verdict => verdict_row(verdict)))
+}
+
+fn balance_text(report: Report) -> Text {
+  balance = report.balance else return ""
+  "Balance on {balance.date}: service {balance.service.notation()}, "
+    + "option years used {balance.option_years_used}.\n"
 }
 
 fn section(header: List<Text>, rows: List<List<Text>>) -> Text {

@@ -11,6 +11,9 @@ import ./player { Level, Player }
 
 pub data SeasonLine { season: Season, tally: Tally }
 
+// The counts that he started from. His season lines have only what came after.
+pub data BalanceLine { date: Date, service: Service, option_years_used: Size }
+
 // A move that has no `refusal` is permitted. With no `club`, that goes for any new club that has no
 // line of its own, out of those that the league has.
 pub data Verdict { move: Kind, club: Name?, refusal: Refusal? }
@@ -24,6 +27,7 @@ pub data Report {
   service: Service,
   option_years_used: Size,
   option_years_left: Size,
+  balance: BalanceLine? = none,
   seasons: List<SeasonLine>,  // only those with days at the top level or on option
   rights: List<Milestone>,
   moves: List<Verdict>,
@@ -84,6 +88,7 @@ pub fn report(book: Book, name: Name, date: Date) -> Report {
     service: player.league.service_of(player.counts.service()),
     option_years_used: player.counts.options_used(),
     option_years_left: player.counts.options_left(),
+    balance: balance_line(player),
     seasons: season_lines(player),
     rights: milestones(player),
     moves: verdicts(player),
@@ -109,6 +114,14 @@ spec fn permits(league: League, report: Report, verdict: Verdict, move: Move) ->
   verdict.refusal is none
     and verdict.move == move.kind
     and (if verdict.club is none { is_new_club } else { move.club == verdict.club })
+}
+
+fn balance_line(player: Player) -> BalanceLine? {
+  BalanceLine {
+    date: try player.balance_date,
+    service: player.league.service_of(player.counts.prior.service),
+    option_years_used: player.counts.prior.options_used,
+  }
 }
 
 fn season_lines(player: Player) -> List<SeasonLine> {

@@ -1,4 +1,5 @@
-import ./fixtures { date, majors, move }
+import ./balances { Balance }
+import ./fixtures { balance, date, majors, move }
 
 fn permitted(report: Report) -> List<Text> {
   report.moves.filter_map(verdict => {
@@ -46,4 +47,20 @@ test "the lines for signings and trades are about the listed clubs" {
   book.record(move("2021-05-01", "Ann", :consent_trade, "Bats"))
   expect book.record(move("2021-05-01", "Ann", :consent_trade, "Cats")) fails Refusal.unknown_club
   expect permitted(report(book, "Ann", date("2021-05-01"))) == ["injure", "release", "trade Bats"]
+}
+
+test "only a player who had a balance has one in his report" {
+  book = Book.from_balances(majors(), [balance()])
+  al = report(book, "Al", date("2021-01-01"))
+  expect (al.service.notation(), al.seasons.map(line => line.season.first.year))
+    == ("5.150", [2020])
+  expect al.balance
+    == BalanceLine { date: date("2020-01-01"), service: balance().service, option_years_used: 2 }
+  expect report(book, "Di", date("2021-01-01")).balance is none
+}
+
+test "the largest balance can be counted to the end of the calendar" {
+  largest = Balance { ..balance(), service: Service { years: 3_652_419, days: 171 } }
+  al = report(Book.from_balances(majors(), [largest]), "Al", date("2025-10-01"))
+  expect al.service.notation() == "3652425.171"
 }
