@@ -2,6 +2,7 @@
 // counts everything again from that. It calls nothing of the library's, and only builds its data.
 import random { Rng }
 import time { Date }
+import ./balances { Balance }
 import ./book { Book, replay }
 import ./counts { Tally }
 import ./fixtures { unplayed_years }
@@ -9,7 +10,7 @@ import ./league { League, Season, Service, Thresholds }
 import ./milestones { Dates, Milestone }
 import ./moves { Kind, Move, Name, Refusal }
 import ./player { Level }
-import ./report { Report, SeasonLine, Verdict, report }
+import ./report { BalanceLine, Report, SeasonLine, Verdict, report }
 import ./rights { Right }
 
 // A league, with its thresholds in days and its dates as day numbers.
@@ -97,6 +98,8 @@ fn draw_threshold(edit rng: Rng) -> Int? {
 
 fn Rules.service(self, days: Int) -> Service { Service { years: days / @year, days: days % @year } }
 
+fn Rules.days(self, service: Service) -> Int { service.years * @year + service.days }
+
 fn Rules.threshold(self, right: Right) -> Service? {
   @thresholds[Int(right)].map(days => @service(days))
 }
@@ -138,11 +141,18 @@ fn Rules.busy_days(self) -> List<Int> {
   days
 }
 
+fn Rules.balance_days(self) -> List<Int> {
+  @busy_days().filter(day => {
+    @covers(day) and @seasons[..@listed].all(span => day <= span.first or day > span.last)
+  })
+}
+
 type Paper = waivers | consent | trade_to(Text)
 
 type Model {
   rules: Rules,
   today: Int,
+  balance: BalanceLine? = none,
   diary: List<List<Level>> = [[]],  // by season, ending with the one that's under way or next
   level: Level = :unsigned,
   club: Text = "",
@@ -154,6 +164,20 @@ type Model {
 }
 
 fn Model.new(rules: Rules) -> Model { Model { rules, today: rules.busy_days()[0] } }
+
+fn Model.from_balance(rules: Rules, row: Balance) -> Model {
+  var idle = Model.new(rules)
+  idle.pass_to(row.date.day_number())
+  option_years_used = rules.option_years - row.options_left
+  Model {
+    ..idle,
+    balance: BalanceLine { date: row.date, service: row.service, option_years_used },
+    level: row.level,
+    club: row.club,
+    service_elsewhere: rules.days(row.service) - rules.days(row.club_service),
+    is_hurt: row.is_injured,
+  }
+}
 
 fn Model.season(self) -> Span { @rules.seasons[@diary.size - 1] }
 
@@ -191,9 +215,14 @@ fn Model.tally(self, position: Int) -> Tally {
 
 fn Model.tallies(self) -> List<Tally> { List.filled_by(@diary.size, position => @tally(position)) }
 
-fn Model.service(self) -> Int { @tallies().sum(tally => tally.service) }
+fn Model.service(self) -> Int {
+  given = if @balance is some(balance) { @rules.days(balance.service) } else { 0 }
+  given + @tallies().sum(tally => tally.service)
+}
 
-fn Model.options_used(self) -> Int { @tallies().count(tally => tally.used_option) }
+fn Model.options_used(self) -> Int {
+  (@balance?.option_years_used else 0) + @tallies().count(tally => tally.used_option)
+}
 
 fn Model.is_free_to_send_down(self) -> Bool {
   @tally(@diary.size - 1).used_option or @options_used() < @rules.option_years
@@ -335,6 +364,7 @@ fn Model.report(self, player: Str) -> Report {
     service: @rules.service(@service()),
     option_years_used: @options_used(),
     option_years_left: @rules.option_years - @options_used(),
+    balance: @balance,
     seasons: lines.filter(line => line.tally.top_days + line.tally.option_days > 0),
     rights: @milestones(),
     moves: @verdicts(),
@@ -372,11 +402,9 @@ fn next_stop(edit rng: Rng, position: Int) -> Int {
   position + (if rng.below(12) == 0 { rng.below(25) } else { 1 })
 }
 
-test "a career agrees with the model" (seed: u32) {
-  var rng = random.new(seed)
-  rules = draw_rules(edit rng)
-  days = rules.busy_days()
-  var book = Book.new(rules.league()), model = Model.new(rules), position = 0
+fn expect_same_career(edit rng: Rng, take book: Book, take model: Model) {
+  days = model.rules.busy_days().filter(day => day >= model.today)
+  var position = 0
   while position < days.size {
     if model.today < days[position] {
       expect_same(book, "Ann", model)
@@ -393,6 +421,40 @@ test "a career agrees with the model" (seed: u32) {
 
     position = next_stop(edit rng, position)
   }
+}
+
+test "a career agrees with the model" (seed: u32) {
+  var rng = random.new(seed)
+  rules = draw_rules(edit rng)
+  expect_same_career(edit rng, Book.new(rules.league()), Model.new(rules))
+}
+
+fn draw_balance(edit rng: Rng, rules: Rules) -> Balance {
+  days = rules.balance_days()
+  service = rng.below(32)
+  options_left = rng.below(rules.option_years + 1)
+  levels = Level.all.filter(level => level is not :optioned or options_left > 0)
+  level = levels[rng.below(levels.size)]
+  Balance {
+    date: Date.from_day_number(days[rng.below(days.size)]),
+    player: "Ann",
+    club: "Owls",
+    level,
+    is_injured: level is not :unsigned and rng.below(4) == 0,
+    service: rules.service(service),
+    club_service: rules.service(rng.below(service + 1)),
+    options_left,
+  }
+}
+
+test "a career that starts from a balance agrees with the model" (seed: u32) {
+  var rng = random.new(seed)
+  rules = draw_rules(edit rng)
+  balance = draw_balance(edit rng, rules)
+  book = Book.from_balances(rules.league(), [balance])
+  model = Model.from_balance(rules, balance)
+  expect_same(book, "Ann", model)
+  expect_same_career(edit rng, book, model)
 }
 
 // Ann, Bo and Cy have moves on the same days, and Di has none.
