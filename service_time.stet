@@ -6,6 +6,7 @@ pub module
 import csv
 import time { Date }
 import ./src/balances
+import ./src/balances_csv
 import ./src/book as books
 import ./src/counts
 import ./src/league as leagues
@@ -34,6 +35,7 @@ pub type MissingColumn = moves_csv.MissingColumn
 pub type Balance = balances.Balance
 pub type BalanceFault = balances.BalanceFault
 pub type BadBalance = balances.BadBalance
+pub type BalanceSheet = balances_csv.BalanceSheet
 
 // What its moves are replayed into.
 pub type Book = books.Book
@@ -57,6 +59,12 @@ pub type Right = rights.Right
 // Reads moves from CSV with the columns date, player, move and club.
 pub fn read_moves(text: Str) -> Sheet fails csv.ParseError | csv.RecordError | MissingColumn {
   moves_csv.read_moves(text)
+}
+
+// Reads balances from CSV. `Book.from_balances` checks them against a league and each other.
+pub fn read_balances(text: Str) -> BalanceSheet
+    fails csv.ParseError | csv.RecordError | MissingColumn {
+  balances_csv.read_balances(text)
 }
 
 // Records the moves up to `through`, in order of date. `on_refusal` gets the position in `moves` of

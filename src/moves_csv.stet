@@ -12,15 +12,21 @@ pub MissingColumn is Shown {
   fn text(self) -> Text { "the first line has no column named {@name}" }
 }
 
-pub fn read_moves(text: Str) -> Sheet {
-  var sheet = Sheet {}, reader = csv.named_reader(text, ',')
+// Begins to read CSV whose first line has to name these columns.
+pub fn reader_with_columns(text: Str, columns: [Text]) -> csv.Reader {
+  var reader = csv.named_reader(text, ',')
   reader.rename_columns(name => unicode.trim(name))
 
-  // Otherwise any file of one line would pass for a record with no moves.
-  for name in ["date", "player", "move", "club"] {
+  // Otherwise any file of one line would pass for a record with no rows.
+  for name in columns {
     if not reader.names.has(name) { fail MissingColumn { name } }
   }
 
+  reader
+}
+
+pub fn read_moves(text: Str) -> Sheet {
+  var sheet = Sheet {}, reader = reader_with_columns(text, csv.column_names<Move>())
   while reader.next() {
     move = reader.decode<Move>(csv.RecordOptions { trim_cells: true })
     sheet.moves.push(with_trimmed_names(move))
