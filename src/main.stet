@@ -4,7 +4,8 @@ import io
 import json
 import printf
 import time { Date }
-import ./book { Book, replay }
+import ./balances_csv { read_balances }
+import ./book { Book, replay_from }
 import ./league { League }
 import ./moves { Name }
 import ./moves_csv { read_moves }
@@ -14,6 +15,11 @@ import ./report { Report, report }
 const program = "service-time"
 
 // Replays roster moves into service time and option years.
+data Options {
+  balances: cli.File?,  // start from the players' balances in this file
+  command: Command,
+}
+
 type Command =
   | check(league: cli.File, moves: cli.File)                     // list the moves that are refused
   | roster(league: cli.File, moves: cli.File, View)              // show a line for each player
@@ -24,7 +30,7 @@ data View {
   json: Bool,  // print JSON
 }
 
-Command is cli.Cli
+Options is cli.Cli { balances as "--balances FILE", command as "COMMAND" }
 View is cli.Cli { on as "--on DATE" }
 
 type BadInput { message: Text }
@@ -36,8 +42,33 @@ fn read_text(file: cli.File) -> Text {
   io.read_text(file.path()) catch e { fail BadInput { message: "{e}" } }
 }
 
+fn open_book(take league: League, balances_file: cli.File?) -> Book {
+  file = balances_file else return Book.new(league)
+  text = read_text(file)
+  sheet = read_balances(text) catch e { fail BadInput { message: "{file.text()}: {e}" } }
+  Book.from_balances(league, sheet.balances) catch bad {
+    fail BadInput { message: "{file.text()}: {bad.fault}, on line {sheet.lines[bad.position]}" }
+  }
+}
+
+fn check_reach(book: Book, date: Date) {
+  if not book.league.covers(date) {
+    advice = if date > book.league.seasons[0].first { ": list the next season" } else { "" }
+    fail BadInput { message: "the league's calendar doesn't reach {date}{advice}" }
+  }
+
+  if book.starts_after(date) {
+    fail BadInput { message: "the balances are dated later than {date}" }
+  }
+}
+
 // Prints each refusal on standard error.
-fn replay_files(league_file: cli.File, moves_file: cli.File, through: Date?) -> Replayed {
+fn replay_files(
+  league_file: cli.File,
+  moves_file: cli.File,
+  balances_file: cli.File?,
+  through: Date?,
+) -> Replayed {
   league_text = read_text(league_file)
   moves_text = read_text(moves_file)
   league = League.from_json(league_text) catch e {
@@ -45,13 +76,11 @@ fn replay_files(league_file: cli.File, moves_file: cli.File, through: Date?) -> 
   }
 
   sheet = read_moves(moves_text) catch e { fail BadInput { message: "{moves_file.text()}: {e}" } }
-  if through is some(date) and not league.covers(date) {
-    advice = if date > league.seasons[0].first { ": list the next season" } else { "" }
-    fail BadInput { message: "the league's calendar doesn't reach {date}{advice}" }
-  }
+  start = open_book(league, balances_file)
+  if through is some(date) { check_reach(start, date) }
 
   var refused_count = 0
-  book = replay(league, sheet.moves, through, (position, reason) => {
+  book = replay_from(start, sheet.moves, through, (position, reason) => {
     move = sheet.moves[position]
     refused_count += 1
     complain(
@@ -66,25 +95,26 @@ fn replay_files(league_file: cli.File, moves_file: cli.File, through: Date?) -> 
 fn complain(message: Str) { io.print_error(printf.replace_control_chars(message)) }
 
 fn report_on(book: Book, name: Name, date: Date) -> Report {
-  report(book, name, date) catch _ { panic("the calendar covers the date, and no move is later") }
+  report(book, name, date) catch _ { panic("the date is in reach, and no move is later") }
 }
 
 // Returns the number of moves that were refused.
-fn run(command: Command) -> Size {
+fn run(options: Options) -> Size {
+  Options { balances, command } = options
   match command {
     :check(league, moves) => {
-      Replayed { move_count, refused_count, .. } = replay_files(league, moves, none)
+      Replayed { move_count, refused_count, .. } = replay_files(league, moves, balances, none)
       io.write_stdout("{move_count.with_noun("move", "moves")}, {refused_count} refused\n")
       refused_count
     }
     :roster(league, moves, view) => {
-      Replayed { book, refused_count, .. } = replay_files(league, moves, view.on)
+      Replayed { book, refused_count, .. } = replay_files(league, moves, balances, view.on)
       reports = book.players.keys().sorted().map(name => report_on(book, name, view.on))
       io.write_stdout(if view.json { json.encode(reports) + "\n" } else { roster_text(reports) })
       refused_count
     }
     :player(league, moves, name, view) => {
-      Replayed { book, refused_count, .. } = replay_files(league, moves, view.on)
+      Replayed { book, refused_count, .. } = replay_files(league, moves, balances, view.on)
       if not book.players.has(name) {
         fail BadInput { message: "nobody named {name} has signed by {view.on}" }
       }
@@ -97,8 +127,8 @@ fn run(command: Command) -> Size {
 }
 
 fn main() -> u8 {
-  command = cli.read<Command>(program) catch e { return cli.report(e) }
-  refused_count = run(command) catch e {
+  options = cli.read<Options>(program) catch e { return cli.report(e) }
+  refused_count = run(options) catch e {
     match e {
       BadInput(bad) => {
         complain("{program}: {bad.message}")

@@ -1,6 +1,7 @@
 // These tests run the real main on a simulated machine.
 import tasks
 import server/scenarios { CommandResult, read_file, run_command, write_file }
+import ./book { replay }
 
 const demo_league: [u8] = embed "../demo/league.json"
 const demo_moves: [u8] = embed "../demo/moves.csv"
@@ -379,5 +380,178 @@ test "player labels two seasons of one year by their first days" with scenarios 
     set_in_league("seasons", "[{spring}, {autumn}]")
     set_moves(["2025-02-01,Al,sign_major,Owls"])
     expect run_command("player league moves Al --on 2025-12-01").stdout.contains(expected)
+  })
+}
+
+const balances_header = "date,player,club,level,injured,service,club_service,options_left\n"
+const al_row = "2026-01-01,Al,Owls,top,no,4.150,2.000,1"
+
+fn keep_seasons_from_2026() {
+  set_in_league(
+    "seasons",
+    `[{"first": "2026-03-26", "last": "2026-09-27"}, {"first": "2027-03-25", "last": "2027-09-26"}]`,
+  )
+}
+
+// The demo's league from 2026 on, with these rows as its balances and no moves.
+fn with_balances(rows: Str, scene: fn()) {
+  with_demo(() => {
+    keep_seasons_from_2026()
+    set_moves([])
+    write_file("table", "{balances_header}{rows}\n")
+    scene()
+  })
+}
+
+fn run_from_balances(command: Str, arguments: Str = "") -> CommandResult {
+  run_command("{command} league moves {arguments} --balances table")
+}
+
+// The lines of `player` for Al, with one space between their words.
+fn al_lines(on: Str) -> List<Text> {
+  CommandResult { exit_code, stdout, stderr } = run_from_balances("player", "Al --on {on}")
+  expect (exit_code, stderr) == (0, "")
+  stdout.lines().map(line => line.words().list().join(" "))
+}
+
+test "player shows his balance, and only what has happened since" with scenarios {
+  with_balances(al_row, () => {
+    lines = al_lines("2026-04-17")
+    expect lines[..12] == [
+      "Al on 2026-04-17: Owls, top",
+      "Service 5.000. Option years: 2 used, 1 left.",
+      "Balance on 2026-01-01: service 4.150, option years used 2.",
+      "",
+      "Season Top days Option days Service days Option year",
+      "2026 22 0 22 -",
+      "",
+      "Right Has it Service reached",
+      "arbitration held -",
+      "free_agency from 2027-09-27 2027-04-15",
+      "refuse_outright held -",
+      "refuse_demotion since 2026-04-17 2026-04-16",
+    ]
+    expect lines.has("demote no: he has to consent first")
+    expect al_lines("2026-04-16").has("demote permitted")
+    expect run_from_balances("player", "Al --on 2026-04-17 --json").stdout.contains(
+      `"balance":{"date":"2026-01-01","service":{"years":4,"days":150},"option_years_used":2}`
+    )
+  })
+}
+
+test "a player with no row has no balance in his text or his JSON" with scenarios {
+  arguments = "Di --on 2026-04-17 {each("", "--json")}"
+  with_balances(al_row, () => {
+    set_moves(["2026-01-01,Di,sign_major,Owls"])
+    result = run_from_balances("player", arguments)
+    expect result == run_command("player league moves {arguments}")
+    expect result.exit_code == 0 and not result.stdout.lower_ascii().contains("balance")
+  })
+}
+
+fn expect_bo_is_traded(is_accepted: Bool, moves: [Str]) {
+  set_moves(moves)
+  CommandResult { exit_code, stderr, .. } = run_from_balances("check")
+  expect (exit_code, stderr.lines().size) == if is_accepted { (0, 0) } else { (1, 1) }
+  expect is_accepted or stderr.ends_with("trade Bo is refused: he has to consent first\n")
+}
+
+test "the time with his club in a balance counts toward his veto" with scenarios {
+  with_balances("2026-01-01,Bo,Owls,top,no,11.000,4.171,0", () => {
+    expect_bo_is_traded(true, ["2026-03-26,Bo,trade,Herons"])
+    expect_bo_is_traded(false, ["2026-03-27,Bo,trade,Herons"])
+  })
+}
+
+test "an unsigned veteran keeps his veto only with his last club" with scenarios {
+  with_balances("2026-01-01,Bo,Owls,unsigned,no,11.000,5.000,0", () => {
+    expect_bo_is_traded(false, ["2026-01-01,Bo,sign_major,Owls", "2026-07-01,Bo,trade,Herons"])
+    expect_bo_is_traded(true, ["2026-01-01,Bo,sign_major,Pilots", "2026-07-01,Bo,trade,Herons"])
+  })
+}
+
+test "a balance on opening day leaves that day to be counted" with scenarios {
+  (promoted, expected) = each(
+    ("2026-04-14", "Cy Owls top 1.100 1 permitted "),
+    ("2026-04-15", "Cy Owls top 1.094 0 needs waivers "),
+  )
+  with_balances("2026-03-26,Cy,Owls,optioned,no,0.100,0.100,1", () => {
+    set_moves(["{promoted},Cy,promote,"])
+    expect roster_line("2027-01-01 --balances table").starts_with(expected)
+  })
+}
+
+test "moves and reports from before the balances are refused" with scenarios {
+  with_balances(al_row, () => {
+    set_moves([
+      "2025-12-31,Al,release,",
+      "2025-12-31,Di,sign_minor,Owls",
+      "2026-01-01,Al,trade,Herons",
+      "2026-01-01,Di,sign_minor,Owls",
+    ])
+    expect run_from_balances("check") == CommandResult {
+      exit_code: 1,
+      stdout: "4 moves, 2 refused\n",
+      stderr: "moves:2: 2025-12-31 release Al is refused: the balances are dated later\n"
+        + "moves:3: 2025-12-31 sign_minor Di is refused: the balances are dated later\n",
+    }
+
+    rows = run_from_balances("roster", "--on 2026-01-01").stdout
+      .lines()[1..]
+      .map(line => line.words().list()[..4].join(" "))
+    expect rows == ["Al Herons top 4.150", "Di Owls minors 0.000"]
+
+    too_early = bad_input("the balances are dated later than 2025-12-31")
+    expect run_from_balances("roster", "--on 2025-12-31") == too_early
+    expect run_from_balances("player", "Al --on 2025-12-31") == too_early
+  })
+}
+
+fn expect_bad_balances(rows: Str, message: Str, line: Int = 2) {
+  write_file("table", "{balances_header}{rows}\n")
+  expected = bad_input("table: {message}, on line {line}")
+  expect run_from_balances("check") == expected
+  expect run_from_balances("roster", "--on 2027-01-01") == expected
+  expect run_from_balances("player", "Al --on 2027-01-01") == expected
+}
+
+test "a bad balance stops every command, which names its line" with scenarios {
+  in_season = "the date must be between seasons or an opening day"
+  malformed = "service: must have years, a point and three digits, such as 2.100"
+  (from, to, message) = each(
+    ("2026-01-01", "2026-03-27", in_season),
+    ("2026-01-01", "2026-09-27", in_season),
+    ("2026-01-01", "2027-09-28", "the league's calendar doesn't reach that date"),
+    ("Owls", "owls", "the league has no such club"),
+    ("4.150", "4.15", malformed),
+    ("4.150", "4", malformed),
+    ("4.150", "4.172", "the days after the point must be fewer than days_per_year"),
+    ("4.150", "3652424.000", "the service is too large to count"),
+    ("2.000", "4.151", "club_service is more than service"),
+    ("2.000", "", "club_service: must have years, a point and three digits, such as 2.100"),
+    ("2.000,1", "2.000,4", "options_left is more than the league allows"),
+    (
+      "top,no,4.150,2.000,1",
+      "optioned,no,4.150,2.000,0",
+      "he can't be optioned with no options left",
+    ),
+    ("top,no", "unsigned,yes", "an unsigned player can't be injured"),
+  )
+  with_balances("", () => expect_bad_balances(al_row.replace(from, to), message))
+}
+
+test "a repeated player or a second date is blamed on the later line" with scenarios {
+  with_balances("", () => {
+    expect_bad_balances("{al_row}\n{al_row}", "this player already has a row", line: 3)
+    bo_row = "2026-01-02,Bo,Owls,top,no,11.000,4.171,0"
+    expect_bad_balances("{al_row}\n{bo_row}", "the date must be the same in every row", line: 3)
+  })
+}
+
+test "a header with no rows changes nothing" with scenarios {
+  command = each("check league moves", "roster league moves --on 2019-07-01 --json")
+  with_demo(() => {
+    write_file("table", balances_header)
+    expect run_command("{command} --balances table") == run_command(command)
   })
 }
