@@ -8,6 +8,7 @@ import time { Date }
 import ./src/balances
 import ./src/balances_csv
 import ./src/book as books
+import ./src/carry
 import ./src/counts
 import ./src/league as leagues
 import ./src/milestones
@@ -55,6 +56,7 @@ pub type Verdict = reports.Verdict
 pub type Milestone = milestones.Milestone
 pub type Dates = milestones.Dates
 pub type Right = rights.Right
+pub type Carried = carry.Carried
 
 // Reads moves from CSV with the columns date, player, move and club.
 pub fn read_moves(text: Str) -> Sheet fails csv.ParseError | csv.RecordError | MissingColumn {
@@ -91,4 +93,15 @@ pub fn replay_from<E>(
 // Reports on a player at the start of `date`, after any moves of that day.
 pub fn report(book: Book, name: Name, date: Date) -> Report fails Refusal {
   reports.report(book, name, date)
+}
+
+// Replays the moves before `date` as `replay_from` does, and returns everyone's balance on that
+// date.
+pub fn carry_forward<E>(
+  take book: Book,
+  moves: [Move],
+  date: Date,
+  on_refusal: fn(Size, Refusal) fails E,
+) -> Carried fails BalanceFault | E {
+  carry.carry_forward(book, moves, date, on_refusal)
 }

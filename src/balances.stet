@@ -16,6 +16,7 @@ pub data Balance {
   options_left: Size,
 }
 
+// Why a book can't start from a balance, or be carried forward to a date.
 pub table BalanceFault  | message: Str {
   outside_calendar      | "the league's calendar doesn't reach that date"
   in_season             | "the date must be between seasons or an opening day"
@@ -28,6 +29,8 @@ pub table BalanceFault  | message: Str {
   injured_unsigned      | "an unsigned player can't be injured"
   other_date            | "the date must be the same in every row"
   repeated_player       | "this player already has a row"
+  before_balances       | "the balances are dated later"
+  later_move            | "a move on or after that date is already recorded"
 }
 
 pub BalanceFault is Shown {

@@ -9,7 +9,8 @@ import ./player { Player }
 
 pub type Book {
   pub readonly league: Frozen<League>,
-  pub readonly balances_date: Date? = none,  // if it started from any balances
+  pub readonly balances_date: Date? = none,   // if it started from any balances
+  pub readonly last_move_date: Date? = none,  // the latest that any accepted move has
   pub readonly players: Map<Name, Player> = Map(),
 }
   claim every _, player in @players { identical(player.league, @league) }
@@ -121,6 +122,7 @@ pub fn Book.record(edit self, move: Move) fails Refusal {
   var player = @player_on(move.player, move.date)
   player.make(move.kind, move.club)
   @players[move.player] = player
+  @last_move_date = max(@last_move_date else move.date, move.date)
 }
 
 // If nothing but days has changed a player's level and counts, they're the same on any later day.

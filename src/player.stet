@@ -147,6 +147,20 @@ pub fn Player.from_balance(take league: Frozen<League>, balance: Balance) -> Pla
   }
 }
 
+// His balance as he stands, on a day that's between seasons or an opening day.
+internal fn Player.balance(self, name: Name) -> Balance {
+  Balance {
+    date: Date.from_day_number(@today),
+    player: name,
+    club: @club else panic("everyone in a book has a balance or has signed"),
+    level: @level,
+    is_injured: @is_injured,
+    service: @league.service_of(@counts.service()),
+    club_service: @league.service_of(@counts.service() - @service_at_joining),
+    options_left: @counts.options_left(),
+  }
+}
+
 // The position in the calendar of the season that's under way or comes next.
 pub fn Player.season_position(self) -> Size { @first_season + @counts.finished.size }
 
@@ -213,6 +227,12 @@ pub fn Player.has_consented_to_demotion(self) -> Bool {
 
 pub fn Player.has_consented_to_trade(self, club: Str) -> Bool {
   @consented_to_trade_on.get(club) is some(day) and @today - day < @league.consent_days
+}
+
+pub fn Player.has_good_paperwork(self) -> Bool {
+  @has_cleared_waivers()
+    or @has_consented_to_demotion()
+    or @consented_to_trade_on.any((club, _) => @has_consented_to_trade(club))
 }
 
 // The career service, in days, that earns him this right, or none if the league doesn't have it.
