@@ -3,7 +3,8 @@
 import random { Rng }
 import time { Date }
 import ./balances { Balance }
-import ./book { Book, replay }
+import ./book { Book, replay, replay_from }
+import ./carry { carry_forward }
 import ./counts { Tally }
 import ./fixtures { unplayed_years }
 import ./league { League, Season, Service, Thresholds }
@@ -139,12 +140,6 @@ fn Rules.busy_days(self) -> List<Int> {
   }
 
   days
-}
-
-fn Rules.balance_days(self) -> List<Int> {
-  @busy_days().filter(day => {
-    @covers(day) and @seasons[..@listed].all(span => day <= span.first or day > span.last)
-  })
 }
 
 type Paper = waivers | consent | trade_to(Text)
@@ -371,6 +366,23 @@ fn Model.report(self, player: Str) -> Report {
   }
 }
 
+fn Model.row(self, player: Str) -> Balance {
+  Balance {
+    date: Date.from_day_number(@today),
+    player,
+    club: @club,
+    level: @level,
+    is_injured: @is_hurt,
+    service: @rules.service(@service()),
+    club_service: @rules.service(@service() - @service_elsewhere),
+    options_left: @rules.option_years - @options_used(),
+  }
+}
+
+fn Model.has_paper_to_lose(self) -> Bool {
+  @level is not :unsigned and @papers.any(((paper, _)) => @shows(paper))
+}
+
 // Returns the reason that the move is refused, or makes it.
 fn Model.record(edit self, move: Move) -> Refusal? {
   refusal = @objection(move.kind, move.club else "")
@@ -429,14 +441,22 @@ test "a career agrees with the model" (seed: u32) {
   expect_same_career(edit rng, Book.new(rules.league()), Model.new(rules))
 }
 
+fn draw_balance_date(edit rng: Rng, rules: Rules) -> Date {
+  listed = rules.seasons[..rules.listed]
+  days = rules.busy_days().filter(day => {
+    rules.covers(day) and listed.all(span => day <= span.first or day > span.last)
+  })
+
+  Date.from_day_number(days[rng.below(days.size)])
+}
+
 fn draw_balance(edit rng: Rng, rules: Rules) -> Balance {
-  days = rules.balance_days()
   service = rng.below(32)
   options_left = rng.below(rules.option_years + 1)
   levels = Level.all.filter(level => level is not :optioned or options_left > 0)
   level = levels[rng.below(levels.size)]
   Balance {
-    date: Date.from_day_number(days[rng.below(days.size)]),
+    date: draw_balance_date(edit rng, rules),
     player: "Ann",
     club: "Owls",
     level,
@@ -500,4 +520,64 @@ test "a replay of several careers agrees with the model" (seed: u32, is_cut_off:
   expect refused == refusals
   expect Set.of(book.players.keys()) == signed
   for name, model in models { expect_same(book, name, model) }
+}
+
+test "carried balances, and whose paperwork is dropped, agree with the model" (seed: u32) {
+  var rng = random.new(seed)
+  rules = draw_rules(edit rng)
+  moves = draw_record(edit rng, rules.busy_days())
+  date = draw_balance_date(edit rng, rules)
+
+  var models = Map.of(names, name => (name, Model.new(rules)))
+  for move in moves.filter(each => each.date < date).sorted_by(each => each.date) {
+    models[move.player].pass_to(move.date.day_number())
+    _ = models[move.player].record(move)
+  }
+
+  for name in names { models[name].pass_to(date.day_number()) }
+  known = names.filter(name => models[name].club != "")
+  carried = carry_forward(Book.new(rules.league()), moves, date, (_, _) => {})
+  expect carried.balances == known.map(name => models[name].row(name))
+  expect carried.dropped_paperwork == known.filter(name => models[name].has_paper_to_lose())
+}
+
+// Leaves out of a report what carrying it forward to `date` may change.
+fn since(date: Date, take report: Report) -> Report {
+  report.balance = none
+  report.seasons.retain(line => line.season.first >= date)
+  for edit milestone in report.rights {
+    if milestone.dates is some(dates) and dates.begins <= date { milestone.dates = none }
+  }
+
+  // The order of his lines for single clubs is the open question in NOTES.md.
+  report.moves.sort_by(verdict => verdict.club else "")
+  report
+}
+
+fn refusal_of(edit book: Book, move: Move) -> Refusal? {
+  book.record(move) catch reason { return reason }
+  none
+}
+
+test "carrying forward loses nothing" (seed: u32, has_balance: Bool) {
+  var rng = random.new(seed)
+  rules = draw_rules(edit rng)
+  moves = draw_record(edit rng, rules.busy_days()).sorted_by(move => move.date)
+  given: List<Balance> = if has_balance { [draw_balance(edit rng, rules)] } else { [] }
+  drawn = draw_balance_date(edit rng, rules)
+  date = max(drawn, given.first()?.date else drawn)
+
+  var whole = Book.from_balances(rules.league(), given)
+  carried = carry_forward(whole, moves, date, (_, _) => {})
+  var rest = Book.from_balances(rules.league(), carried.balances)
+  for move in moves {
+    refusal = refusal_of(edit whole, move)
+    if move.date < date or carried.dropped_paperwork.has(move.player) { continue }
+
+    expect refusal_of(edit rest, move) == refusal
+    if refusal is not :outside_calendar {
+      expect since(date, report(rest, move.player, move.date))
+        == since(date, report(whole, move.player, move.date))
+    }
+  }
 }
