@@ -69,6 +69,9 @@ pub fn read_balances(text: Str) -> BalanceSheet
   balances_csv.read_balances(text)
 }
 
+// Writes the CSV that `read_balances` reads.
+pub fn write_balances(rows: [Balance]) -> Text { balances_csv.write_balances(rows) }
+
 // Records the moves up to `through`, in order of date. `on_refusal` gets the position in `moves` of
 // each one that's refused, and can fail to stop the replay.
 pub fn replay<E>(

@@ -41,6 +41,31 @@ pub fn read_balances(text: Str) -> BalanceSheet {
   sheet
 }
 
+// Names are written unaltered, with no guard against a spreadsheet's formulas, so that they read
+// back.
+pub fn write_balances(balances: [Balance]) -> Text {
+  var writer = csv.Writer.for_programs(',', line_ending: :lf)
+  writer.write_header<Row>()
+  for balance in balances {
+    writer.write_record(Row.of(balance)) catch _ { panic("any row can be written") }
+  }
+
+  writer.take_text()
+}
+
+fn Row.of(balance: Balance) -> Row {
+  Row {
+    date: balance.date,
+    player: balance.player,
+    club: balance.club,
+    level: balance.level,
+    injured: if balance.is_injured { :yes } else { :no },
+    service: balance.service.notation(),
+    club_service: balance.club_service.notation(),
+    options_left: "{balance.options_left}",
+  }
+}
+
 fn Row.balance(self, line: Size) -> Balance {
   Balance {
     date: @date,

@@ -20,6 +20,25 @@ test "a header needs no rows, but it needs every column" {
     and missing.name == name
 }
 
+test "balances are written with their columns in order" {
+  expect write_balances([]) == "{header}\n"
+  expect write_balances([balance()]) == "{header}\n{al}\n"
+}
+
+test "what's written reads back" {
+  name = each(`Al "Ace" Smith, Jr.`, "Al\r\nIto", "=1+1", "'007", "007", "\u{feff}Jos\u{e9}")
+  row = Balance {
+    ..balance(),
+    player: name,
+    club: name,
+    level: each(Level.all),
+    is_injured: each(false, true),
+    service: Service { years: 2, days: each(0, 10, 100, 365) },
+  }
+
+  expect read_balances(write_balances([row])).balances == [row]
+}
+
 // Reads Al's row with one cell changed, and expects that cell to be blamed.
 fn expect_bad_cell(column: Str, cell: Str) {
   var cells = al.split(',').list()
