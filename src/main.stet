@@ -4,11 +4,12 @@ import io
 import json
 import printf
 import time { Date }
-import ./balances_csv { read_balances }
+import ./balances_csv { read_balances, write_balances }
 import ./book { Book, replay_from }
+import ./carry { carry_forward }
 import ./league { League }
-import ./moves { Name }
-import ./moves_csv { read_moves }
+import ./moves { Name, Refusal }
+import ./moves_csv { Sheet, read_moves }
 import ./render { player_text, roster_text }
 import ./report { Report, report }
 
@@ -24,14 +25,20 @@ type Command =
   | check(league: cli.File, moves: cli.File)                     // list the moves that are refused
   | roster(league: cli.File, moves: cli.File, View)              // show a line for each player
   | player(league: cli.File, moves: cli.File, name: Name, View)  // show one player in full
+  | balances(league: cli.File, moves: cli.File, CutOff)          // print everyone's balance as CSV
 
 data View {
   on: Date,    // report at the start of this day, after its moves
   json: Bool,  // print JSON
 }
 
+data CutOff {
+  before: Date,  // give the balances at the start of this day, before its moves
+}
+
 Options is cli.Cli { balances as "--balances FILE", command as "COMMAND" }
 View is cli.Cli { on as "--on DATE" }
+CutOff is cli.Cli { before as "--before DATE" }
 
 type BadInput { message: Text }
 
@@ -62,13 +69,12 @@ fn check_reach(book: Book, date: Date) {
   }
 }
 
-// Prints each refusal on standard error.
-fn replay_files(
+// Returns the book as it stands before any move, and the moves.
+fn read_files(
   league_file: cli.File,
   moves_file: cli.File,
   balances_file: cli.File?,
-  through: Date?,
-) -> Replayed {
+) -> (Book, Sheet) {
   league_text = read_text(league_file)
   moves_text = read_text(moves_file)
   league = League.from_json(league_text) catch e {
@@ -76,26 +82,66 @@ fn replay_files(
   }
 
   sheet = read_moves(moves_text) catch e { fail BadInput { message: "{moves_file.text()}: {e}" } }
-  start = open_book(league, balances_file)
+  (open_book(league, balances_file), sheet)
+}
+
+// Prints each refusal on standard error.
+fn replay_files(
+  league_file: cli.File,
+  moves_file: cli.File,
+  balances_file: cli.File?,
+  through: Date?,
+) -> Replayed {
+  (start, sheet) = read_files(league_file, moves_file, balances_file)
   if through is some(date) { check_reach(start, date) }
 
   var refused_count = 0
   book = replay_from(start, sheet.moves, through, (position, reason) => {
-    move = sheet.moves[position]
     refused_count += 1
-    complain(
-      "{moves_file.text()}:{sheet.lines[position]}: {move.date} {move.kind.name} {move.player}"
-        + " is refused: {reason.message}"
-    )
+    print_refusal(moves_file, sheet, position, reason)
   })
 
   Replayed { book, move_count: sheet.moves.size, refused_count }
+}
+
+fn print_refusal(moves_file: cli.File, sheet: Sheet, position: Size, reason: Refusal) {
+  move = sheet.moves[position]
+  complain(
+    "{moves_file.text()}:{sheet.lines[position]}: {move.date} {move.kind.name} {move.player}"
+      + " is refused: {reason.message}"
+  )
 }
 
 fn complain(message: Str) { io.print_error(printf.replace_control_chars(message)) }
 
 fn report_on(book: Book, name: Name, date: Date) -> Report {
   report(book, name, date) catch _ { panic("the date is in reach, and no move is later") }
+}
+
+// Returns the number of moves that were refused.
+fn print_balances(
+  league_file: cli.File,
+  moves_file: cli.File,
+  balances_file: cli.File?,
+  date: Date,
+) -> Size {
+  (start, sheet) = read_files(league_file, moves_file, balances_file)
+  check_reach(start, date)
+
+  var refused_count = 0
+  carried = carry_forward(start, sheet.moves, date, (position, reason) => {
+    refused_count += 1
+    print_refusal(moves_file, sheet, position, reason)
+  }) catch fault {
+    fail BadInput { message: "--before {date}: {fault}" }
+  }
+
+  for name in carried.dropped_paperwork {
+    complain("{program}: warning: the paperwork of {name} is still good on {date}, and is dropped")
+  }
+
+  io.write_stdout(write_balances(carried.balances))
+  refused_count
 }
 
 // Returns the number of moves that were refused.
@@ -123,6 +169,7 @@ fn run(options: Options) -> Size {
       io.write_stdout(if view.json { json.encode(found) + "\n" } else { player_text(found) })
       refused_count
     }
+    :balances(league, moves, cut_off) => print_balances(league, moves, balances, cut_off.before)
   }
 }
 
