@@ -71,6 +71,48 @@ the one that he would join.
 | `clear_waivers`, `consent_demotion`, `consent_trade`* | Paperwork that permits a later move |
 | `release`, `elect_free_agency` | He leaves his club |
 
+## Balances
+Every command takes `--balances FILE`, a table of the players' official counts, so that nobody has to
+type in whole careers. A year's round starts from one winter's table and the year's moves, and ends
+with the next winter's table:
+
+    tmp/main check demo/league.json demo/moves-2026.csv --balances demo/balances-2026.csv
+    tmp/main roster demo/league.json demo/moves-2026.csv --balances demo/balances-2026.csv --on 2026-07-01
+    tmp/main balances demo/league.json demo/moves-2026.csv --balances demo/balances-2026.csv \
+      --before 2027-01-01 > tmp/balances-2027.csv
+
+That writes this, which is the `--balances` for the moves from 2027-01-01 on:
+
+    date,player,club,level,injured,service,club_service,options_left
+    2027-01-01,Jun Sato,Owls,recalled,no,1.060,1.060,2
+    2027-01-01,Rafa Ibarra,Pilots,top,no,3.000,2.025,0
+    2027-01-01,Walt Okafor,Owls,top,no,12.000,12.000,3
+
+The file is read as the moves are. It has one row for each player, with every column filled in.
+
+| Column | Meaning |
+|-|-|
+| `date` | The row gives him at the start of this day, before its moves. It's the same in every row, and is between seasons or an opening day. The calendar has to reach it, so list the coming season |
+| `player` | His name |
+| `club` | His club, or his last if he's unsigned. If the league lists its clubs, it's one of them |
+| `level` | `top`, `recalled`, `optioned`, `minors` or `unsigned` |
+| `injured` | `yes` or `no`, and `no` if he's unsigned |
+| `service` | Years, a point and exactly three digits of days, as in `2.100`. A spreadsheet's `2.1` won't do. The days are fewer than `days_per_year`. The years, plus one for each listed season that's still to come, are at most 3,652,425 |
+| `club_service` | The part of his service that's with that club, written the same way |
+| `options_left` | From 0 to the league's `option_years`, and at least 1 if he's `optioned` |
+
+Anything else is bad input, and the message names the line. A header with no rows changes nothing.
+
+A player goes on as if he had earned those counts in finished seasons, and has no paperwork. A right
+that his balance meets is "held", with no dates, and his season lines begin after it. `player` shows it
+on a third line, and the JSON as `balance`. A player with no row starts from nothing. Anyone's move
+dated before the balances is refused as `before_balances`, and an earlier report is bad input.
+
+`balances` takes in only the moves before its date, and prints a row for everyone in the record by then,
+signed or not, by name. The date has to be one that balances could have, and not before those given.
+Paperwork isn't carried: a warning on standard error names each player whose waivers or consent would
+still be good, and doesn't change the exit code.
+
 ## The library
 The library reads no files and no clock, and [service_time.stet](service_time.stet) lists what it
 offers. To use it in another project, run `stet add DIR league/service_time` there, where DIR is this
@@ -92,6 +134,23 @@ fn can_demote(league_json: Str, signed: Date, today: Date) -> Bool {
 ```
 
 `replay` records a whole list of moves, which `read_moves` can read from CSV.
+
+This is the year's round:
+
+```stet
+import time { Date }
+import league/service_time { Book, League, Move, carry_forward, read_balances, write_balances }
+
+fn next_table(league: League, table: Str, moves: [Move], date: Date) -> Text {
+  start = Book.from_balances(league, read_balances(table).balances)
+  carried = carry_forward(start, moves, date, (_, reason) => { fail reason })
+  for name in carried.dropped_paperwork { Log.line("the paperwork of {name} is dropped") }
+  write_balances(carried.balances)
+}
+```
+
+`Book.from_balances` checks each `Balance`, whether it was read or built in code, and fails with the
+position of the first bad one. `replay_from` and `record` go on from the book that it returns.
 
 `League.from_json` fails for any league that the command calls bad input. Building such a `League` in
 code panics.

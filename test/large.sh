@@ -37,3 +37,14 @@ test "$(grep -c 'unsigned  *8\.132  *1 ' roster)" = 25000
 
 "$PROGRAM" player league.json moves.csv P0 --on 2027-01-01 --json > player
 grep -q '"service":{"years":8,"days":132}' player
+
+# Carrying it forward in two stretches ends with the same table as in one.
+"$PROGRAM" balances league.json moves.csv --before 2027-01-01 > whole.csv
+test "$(grep -c ',unsigned,no,8\.132,' whole.csv)" = 25000
+"$PROGRAM" balances league.json moves.csv --before 2000-01-01 > 2000.csv
+awk -F, 'NR == 1 || $1 >= "2000-01-01"' moves.csv > since.csv
+"$PROGRAM" balances league.json since.csv --balances 2000.csv --before 2027-01-01 > carried.csv
+cmp carried.csv whole.csv
+
+"$PROGRAM" roster league.json since.csv --balances 2000.csv --on 2027-01-01 > roster
+test "$(grep -c 'unsigned  *8\.132  *1 ' roster)" = 25000
