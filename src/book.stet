@@ -23,9 +23,14 @@ pub fn Book.new(take league: League) -> Book {
 
 // Starts each of these players from his balance. With no balances, it's the same as `new`.
 pub fn Book.from_balances(take league: League, balances: [Balance]) -> Book fails BadBalance {
+  claim if succeeds { result.goes_by(old league) and result.starts_from(balances) }
+  claim if balances.is_empty() { succeeds and identical(result, Book.new(old league)) }
+
   var book = Book.new(league)
   book.balances_date = balances.first()?.date
   for position, balance in balances {
+    invariant book.starts_from(balances[..position])
+
     if balance.date != book.balances_date { fail BadBalance { position, fault: :other_date } }
     if book.players.has(balance.player) { fail BadBalance { position, fault: :repeated_player } }
 
@@ -37,6 +42,15 @@ pub fn Book.from_balances(take league: League, balances: [Balance]) -> Book fail
   }
 
   book
+}
+
+// Whether it has these balances' date, and one player for each, who stands as it says.
+spec fn Book.starts_from(self, balances: [Balance]) -> Bool {
+  @players.size == balances.size and every balance in balances {
+    @balances_date == balance.date
+      and @players.get(balance.player) is some(player)
+      and stands_at(player, balance)
+  }
 }
 
 pub fn Book.starts_after(self, date: Date) -> Bool {

@@ -40,10 +40,20 @@ pub fn report(book: Book, name: Name, date: Date) -> Report {
   claim succeeds == book.can_reach(name, date)
   claim if book.has_run_out(date) { fails }
   claim if succeeds { shows_counts(result, book.player_on(name, date)) }
+  claim if succeeds { shows_balance(result.balance, book.player_on(name, date)) }
   claim if succeeds {
     every milestone in result.rights {
       milestone.is_held == holds(book.player_on(name, date), milestone.right)
     }
+  }
+
+  // He never has less service than his balance gave him, or uses more option years than it left.
+  claim if succeeds and result.balance is some(given) {
+    year = book.league.days_per_year
+    used_since = result.seasons.count(line => line.tally.used_option)
+    result.service.years * year + result.service.days
+        >= given.service.years * year + given.service.days
+      and used_since <= book.league.option_years - given.option_years_used
   }
 
   // A move that's shown as permitted is one that `Book.record` accepts that day.
@@ -107,6 +117,14 @@ spec fn shows_counts(report: Report, player: Player) -> Bool {
     and report.option_years_used + report.option_years_left == player.league.option_years
 }
 
+spec fn shows_balance(line: BalanceLine?, player: Player) -> Bool {
+  given = line else return player.balance_date is none
+  prior = player.counts.prior
+  given.date == player.balance_date
+    and given.service.years * player.league.days_per_year + given.service.days == prior.service
+    and given.option_years_used == prior.options_used
+}
+
 // Whether this line of a report tells its reader that he may make the move.
 spec fn permits(league: League, report: Report, verdict: Verdict, move: Move) -> Bool {
   is_new_club =
@@ -125,8 +143,15 @@ fn balance_line(player: Player) -> BalanceLine? {
 }
 
 fn season_lines(player: Player) -> List<SeasonLine> {
+  claim result.count(line => line.tally.used_option)
+    == player.counts.options_used() - player.counts.prior.options_used
+
   var lines = List<SeasonLine>()
-  for index, tally in player.counts.finished + [player.counts.current] {
+  tallies = player.counts.finished + [player.counts.current]
+  for index, tally in tallies {
+    invariant lines.count(line => line.tally.used_option)
+      == tallies[..index].count(each => each.used_option)
+
     if tally == Tally {} { continue }
     lines.push(SeasonLine { season: player.league.seasons[player.first_season + index], tally })
   }
@@ -139,6 +164,8 @@ fn verdicts(player: Player) -> List<Verdict> {
   claim every verdict in result {
     verdict.refusal == player.refusal(verdict.move, verdict.club)
   }
+
+  claim every verdict in result { not is_unlisted(player.league, verdict.club) }
 
   // No move but paperwork is left out.
   claim every move: Kind {
