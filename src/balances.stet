@@ -47,6 +47,10 @@ pub BadBalance is Shown {
 // Says why no balance could have this date, or returns none if one could. A balance has no place
 // for the days of a season that's under way.
 pub fn date_fault(league: League, date: Date) -> BalanceFault? {
+  claim if result is none {
+    every season in league.seasons { date <= season.first or season.last < date }
+  }
+
   if not league.covers(date) { return :outside_calendar }
   if league.seasons.any(season => season.first < date <= season.last) { :in_season } else { none }
 }

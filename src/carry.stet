@@ -2,6 +2,7 @@
 import time { Date }
 import ./balances { Balance, BalanceFault, date_fault }
 import ./book { Book, replay_from }
+import ./carry_rules { is_balance_of }
 import ./moves { Move, Name, Refusal }
 
 // Both lists are in order of name.
@@ -27,6 +28,17 @@ pub fn carry_forward<E>(
 }
 
 fn balances_on(book: Book, date: Date) -> Carried {
+  // Each player has one row, which is his balance on that date.
+  claim result.balances.map(row => row.player) == book.players.keys().sorted()
+  claim every row in result.balances { is_balance_of(row, book.player_on(row.player, date)) }
+
+  // No paperwork is lost without a warning.
+  claim every row in result.balances {
+    if book.player_on(row.player, date).has_good_paperwork() {
+      result.dropped_paperwork.has(row.player)
+    }
+  }
+
   var carried = Carried {}
   for name in book.players.keys().sorted() {
     player = book.player_on(name, date) catch _ {

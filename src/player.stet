@@ -3,6 +3,7 @@
 // A move takes effect at the start of its day, so a day counts by where its last move left him.
 import time { Date }
 import ./balances { Balance, BalanceFault }
+import ./carry_rules
 import ./counts { Counts, Prior, Tally }
 import ./league { Day, League, Season }
 import ./move_rules { has_made, holds, is_allowed, is_newcomer, is_recent, is_unlisted, meets }
@@ -149,6 +150,8 @@ pub fn Player.from_balance(take league: Frozen<League>, balance: Balance) -> Pla
 
 // His balance as he stands, on a day that's between seasons or an opening day.
 internal fn Player.balance(self, name: Name) -> Balance {
+  claim result.player == name and carry_rules.is_balance_of(result, self)
+
   Balance {
     date: Date.from_day_number(@today),
     player: name,
