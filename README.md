@@ -174,29 +174,39 @@ Proved, for any league and any moves:
   joins a different one.
 - **Clubs.** Where the league lists its clubs, no player ever belongs to another or has a consent on
   file for one, and no line of a report's moves names one.
-- **Moves.** On a date that the calendar covers, and that isn't before his last move, a move is
-  accepted exactly when the rules allow it. It changes no other player, and a refused move changes
-  nothing.
+- **Moves.** On a date that the calendar covers, and that isn't before the balances or his last move,
+  a move is accepted exactly when the rules allow it. It changes no other player, and a refused move
+  changes nothing.
 - **Replays.** A replay tries each move up to its cut-off once, by date and then in the order given.
   Its caller hears of just the refused ones, in that order.
 - **Reports.** A report has his level, service and option years, and says truly whether he holds each
   right that it lists. It has a line for every move but paperwork. A move that it shows as permitted
   would be accepted that day, and it refuses none that would be. A general line is about the league's
   clubs, and a trade's is about one that he hasn't agreed to.
+- **Balances.** If balances are accepted, each player starts just as his row says, with no paperwork,
+  and nobody has a move or a report before their date. A report shows the balance that he started from.
+  He never has less service than it gave him, or uses more option years than it left him.
+- **Carrying a player forward.** His row gives him just as he stands. If no season is under way and none
+  of his paperwork is good, one who starts from that row keeps the same club, level, counts and rights
+  as he does, through any days and moves, and is refused the same moves for the same reasons.
 
 The rules that the proofs hold the code to are written out in
-[src/passing_days.stet](src/passing_days.stet) and [src/move_rules.stet](src/move_rules.stet). The
-proofs begin with a league and moves that have been read, and end at the report's data. They're about
-calls that return, so they don't rule out a panic. Those about `replay` are for the callbacks that this
-project passes. The functions in service_time.stet just call those in src/, which is only tested.
+[src/passing_days.stet](src/passing_days.stet), [src/move_rules.stet](src/move_rules.stet) and
+[src/carry_rules.stet](src/carry_rules.stet). The proofs begin with a league, balances and moves that
+have been read, and end at the data of a report or a row. They're about calls that return, so they
+don't rule out a panic. Those about replays are for the callbacks that this project passes. The
+functions in service_time.stet just call those in src/, which is only tested.
 
 Only tested, by examples and against a day-by-day model of generated leagues with several players:
 - The dates that rights are reached and begin, past or projected.
 - How far the calendar reaches before its first season.
 - Which reason a refusal gives.
 - The rest of a report: his club, his injury, its season lines, and which rights and clubs it lists.
+- Carrying a whole record forward: which dates and moves it takes, whom it warns of, that its rows are
+  accepted as balances, and that later season lines and dates come out the same. The order of a
+  veteran's `trade to` lines can differ, as [NOTES.md](NOTES.md) explains.
 
 Checked as a league or a move is read or built: that the league's numbers, thresholds, calendar,
-`years_without_season` and `clubs` make sense, and that a move has a club just when it needs one. Those
-checks, reading the files, printing and the exit codes are only tested. A million moves take about
-1.5 s and 200 MB.
+`years_without_season` and `clubs` make sense, and that a move has a club just when it needs one.
+Balances are checked as a book starts from them. Those checks, reading the files, printing and the exit
+codes are only tested. A million moves take about 1.5 s and 200 MB.
