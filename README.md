@@ -141,7 +141,7 @@ This is the year's round:
 import time { Date }
 import league/service_time { Book, League, Move, carry_forward, read_balances, write_balances }
 
-fn next_table(league: League, table: Str, moves: [Move], date: Date) -> Text {
+fn next_table(take league: League, table: Str, moves: [Move], date: Date) -> Text {
   start = Book.from_balances(league, read_balances(table).balances)
   carried = carry_forward(start, moves, date, (_, reason) => { fail reason })
   for name in carried.dropped_paperwork { Log.line("the paperwork of {name} is dropped") }
