@@ -166,9 +166,14 @@ pub fn replay<E>(
   through: Date?,
   on_refusal: fn(Size, Refusal) fails E,
 ) -> Book {
-  claim if succeeds {
-    identical(result, replayed(Book.new(old league), moves, replay_order(moves, through)))
+  spec start = Book.new(old league)
+  spec due = replay_order(moves, through)
+  claim if succeeds { identical(result, replayed(start, moves, due)) }
+  claim before tell(_, position, reason) {
+    refusals(start, moves, due).get(tell.calls.size) == (position, reason)
   }
+
+  claim if succeeds { tell.calls.size == refusals(start, moves, due).size } else { tell failed _ }
 
   replay_from(Book.new(league), moves, through, on_refusal)
 }
