@@ -321,6 +321,7 @@ pub fn Player.make(edit self, kind: Kind, club: Name? = none) fails Refusal {
   require kind.names_club == (club is not none)
 
   claim fails == ((old self).refusal(kind, club) is not none)
+  claim succeeds == is_allowed(old self, kind, club)
   claim if fails { identical(self, old self) }
 
   // Only the passing of days changes his counts.
