@@ -1,15 +1,10 @@
 # Notes
 
 ## Open questions about the spec
-1. **May carrying forward change the order of a veteran's `trade to` lines?** Here it may. They come
-   in the order that he first agreed to each club, counting consents that have lapsed, and a table of
-   balances has no place for those. So if his consent to Herons lapses before the table's date, and he
-   then agrees to Pilots and again to Herons, the whole record lists Herons first and the carried one
-   Pilots. The lines themselves are the same. Sorting them would mend it, but would change answers
-   that use no balances.
+None.
 
 ## Rules that must always hold
-1. A player never earns more than a full year's service in one season.
+1. A player never earns more than a full year's service in one season, whatever it counts as.
 2. A player uses at most one option year in a season, and never more than the league allows.
 3. A trade changes neither a player's service nor his option years.
 4. Nobody is sent down without the waivers or consent that it takes, and nobody who has the right to
@@ -17,14 +12,13 @@
 5. A refused move changes nothing.
 6. Service that a player has earned is never taken away.
 7. Reports can be acted on: a move shown as permitted is accepted on that day, and a player who
-   stays at the top level gains each right on the date that was projected.
+   stays at the top level gains each right on the date that was projected, in a scaled season too.
 8. No report is given, and no move is accepted, later than the day after the last listed season.
 9. A year between two listed seasons goes unplayed only if the league says so.
 10. Where the league lists its clubs, no player ever belongs to another.
 11. Carrying forward loses nothing. For a player with no paperwork dropped, the printed balances and
     the moves from their date on give the same refusals and reports, from that date on, as the whole
-    record. Only his `balance`, earlier season lines and the dates of rights already held may differ
-    (but see question 1).
+    record. Only his `balance`, earlier season lines and the dates of rights already held may differ.
 12. A balance counts toward every limit and right: he never has less service than it gave him, or uses
     more option years than it left him.
 13. No report is given, and no move is accepted, for anyone on a date before the balances.
@@ -51,7 +45,8 @@
   once he is traded or leaves his club.
 - A player who may refuse a demotion may refuse an outright too.
 - If he may refuse a trade, its general line says that he has to consent, and each club that he has
-  agreed to has a line of its own. That's so even if he has agreed to every listed club.
+  agreed to has a line of its own. That's so even if he has agreed to every listed club. Those lines
+  come in order of club name, which is by Unicode code point, as the roster's names do.
 - Time with a club starts again at a trade, or when he signs with a different club. A short option's
   credit goes to the club that he has when the season ends, and is dated on its last day.
 - Arbitration and free agency begin on the day after the season in which the service is reached. The
@@ -61,6 +56,13 @@
   season opens on that very day, the election is refused only once that season is listed.
 - An unsigned player keeps his counts, and has no projected dates.
 - A season lasts at most 366 days.
+- A season with `counts_as` earns his top days so far, times that, over its length, to the nearest day
+  with a half going up. A short option's credit joins those days before they're scaled. Option years,
+  waivers and consent go by real days, and everything else by the scaled service.
+- `counts_as` is written as the league's other numbers are, so `186.0` is bad input. `null` is the same
+  as leaving it out.
+- If he changes clubs in a scaled season, his time with the new one is what his rounded service has
+  grown by since. So two stays of the same length can differ by a day.
 - A repeat in `years_without_season` or `clubs` counts once. The names in `clubs` aren't trimmed.
 - Seasons outside the calendar are estimated to repeat those of its nearest twelve months, so a league
   that plays several a year has to list a whole year's.
