@@ -24,7 +24,7 @@ before it. Projected dates suppose that he's at the top level from that day on, 
 in a season that the calendar doesn't list yet. `player` and `roster` also take `--json`.
 
 `player` labels each season line by its year. If two of them open in one year, it labels every line by
-its first day.
+its first day. A veteran's `trade to` lines come in order of club name.
 
 A refused move is printed on standard error and left out. The exit code is 1 if there were any, 2 for
 bad input, and 3 if the output couldn't be written.
@@ -201,10 +201,10 @@ Only tested, by examples and against a day-by-day model of generated leagues wit
 - The dates that rights are reached and begin, past or projected.
 - How far the calendar reaches before its first season.
 - Which reason a refusal gives.
-- The rest of a report: his club, his injury, its season lines, and which rights and clubs it lists.
+- The rest of a report: his club, his injury, its season lines, and which rights and clubs it lists, in
+  what order.
 - Carrying a whole record forward: which dates and moves it takes, whom it warns of, that its rows are
-  accepted as balances, and that later season lines and dates come out the same. The order of a
-  veteran's `trade to` lines can differ, as [NOTES.md](NOTES.md) explains.
+  accepted as balances, and that later season lines and dates come out the same.
 
 Checked as a league or a move is read or built: that the league's numbers, thresholds, calendar,
 `years_without_season` and `clubs` make sense, and that a move has a club just when it needs one.

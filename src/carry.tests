@@ -60,8 +60,7 @@ test "the largest balance is still accepted once it has been carried forward" {
   expect carried.balances[0].fault(majors()) is none
 }
 
-// This is the open question in NOTES.md.
-test "a lapsed consent keeps its club's place among his trade lines only in the whole record" {
+test "a lapsed consent makes no difference to the order of his trade lines" {
   veteran = Balance { ..balance(), service: years(10), club_service: years(5) }
   var whole = Book.from_balances(majors(), [veteran])
   whole.record(move("2020-07-01", "Al", :consent_trade, "Bats"))
@@ -73,5 +72,5 @@ test "a lapsed consent keeps its club's place among his trade lines only in the 
     report(book, "Al", date("2021-07-01")).moves.filter_map(verdict => verdict.club).join(" ")
   })
 
-  expect orders == ["Bats Cats", "Cats Bats"]
+  expect orders == ["Bats Cats", "Bats Cats"]
 }

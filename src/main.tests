@@ -637,3 +637,17 @@ test "a name with quotes and a comma reads back from the printed table" with sce
     expect json.decode<List<Report>>(roster).map(each => each.player) == [`Al "Ace" Smith, Jr.`]
   })
 }
+
+test "a veteran's trade lines come in order of club name" with scenarios {
+  with_demo(() => {
+    write_file("table", "{balances_header}2021-01-01,Flo,Owls,top,no,11.000,11.000,0\n")
+    set_moves(["2021-05-01,Flo,consent_trade,Pilots", "2021-05-01,Flo,consent_trade,Herons"])
+    lines = run_from_balances("player", "Flo --on 2021-05-01").stdout
+      .lines()
+      .map(line => line.words().list().join(" "))
+    expect lines.last_items(2) == ["trade to Herons permitted", "trade to Pilots permitted"]
+
+    flo = json.decode<Report>(run_from_balances("player", "Flo --on 2021-05-01 --json").stdout)
+    expect flo.moves.filter_map(verdict => verdict.club) == ["Herons", "Pilots"]
+  })
+}

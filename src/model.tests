@@ -336,9 +336,9 @@ fn Model.dates(self, right: Right) -> Dates? {
 fn Model.verdicts(self) -> List<Verdict> {
   moves = Kind.all.filter(move => move is not :clear_waivers | :consent_demotion | :consent_trade)
   var all = moves.map(move => Verdict { move, club: none, refusal: @objection(move, "Strangers") })
-  for (paper, _) in @papers {
-    if paper is :trade_to(club) and @has(:refuse_trade) and @objection(:trade, club) is none {
-      all.push_unique(Verdict { move: :trade, club, refusal: none })
+  for club in ["Bats", "Cats", "Owls"] {
+    if @has(:refuse_trade) and @objection(:trade, club) is none {
+      all.push(Verdict { move: :trade, club, refusal: none })
     }
   }
 
@@ -549,8 +549,6 @@ fn since(date: Date, take report: Report) -> Report {
     if milestone.dates is some(dates) and dates.begins <= date { milestone.dates = none }
   }
 
-  // The order of his lines for single clubs is the open question in NOTES.md.
-  report.moves.sort_by(verdict => verdict.club else "")
   report
 }
 

@@ -30,7 +30,7 @@ pub data Report {
   balance: BalanceLine? = none,
   seasons: List<SeasonLine>,  // only those with days at the top level or on option
   rights: List<Milestone>,
-  moves: List<Verdict>,
+  moves: List<Verdict>,  // those for single clubs come last, in order of name
 }
 
 pub Report is Json
@@ -180,7 +180,7 @@ fn verdicts(player: Player) -> List<Verdict> {
   }
 
   if player.refusal(:trade) is :needs_consent {
-    for club, _ in player.consented_to_trade_on {
+    for club in player.consented_to_trade_on.keys().sorted() {
       refusal = player.refusal(:trade, club)
       if refusal is none { all.push(Verdict { move: :trade, club, refusal }) }
     }

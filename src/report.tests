@@ -30,6 +30,17 @@ test "a trade that he can veto is permitted only to the clubs that he has agreed
   expect permitted(report(book, "Ann", date("2021-05-06"))) == ["injure", "release", "trade Cats"]
 }
 
+test "the clubs that he has agreed to come in order of name, by code point" {
+  var book = Book.new(majors())
+  book.record(move("2010-04-01", "Ann", :sign_major, "Owls"))
+  for club in ["Águilas", "bats", "Cats 2", "Cats 10", "Cats"] {
+    book.record(move("2021-05-01", "Ann", :consent_trade, club))
+  }
+
+  clubs = report(book, "Ann", date("2021-05-01")).moves.filter_map(verdict => verdict.club)
+  expect clubs == ["Cats", "Cats 10", "Cats 2", "bats", "Águilas"]
+}
+
 test "a released player has no club, and can only be signed" {
   var book = Book.new(majors())
   book.record(move("2010-04-01", "Ann", :sign_major, "Owls"))
