@@ -17,12 +17,14 @@ import ./src/moves_csv
 import ./src/player
 import ./src/report as reports
 import ./src/rights
+import ./src/scale
 
 // What a league supplies.
 pub type League = leagues.League
 pub type Thresholds = leagues.Thresholds
 pub type Calendar = leagues.Calendar
 pub type Season = leagues.Season
+pub type Scale = scale.Scale
 pub type Clubs = leagues.Clubs
 pub type Service = leagues.Service
 pub type ServiceYears = leagues.ServiceYears

@@ -2,6 +2,7 @@
 import json { Json }
 import time { Date }
 import ./moves { Name }
+import ./scale { Scale }
 
 // A date as a count of days, which is what the arithmetic uses.
 pub type Day = time.DayNumber
@@ -17,10 +18,17 @@ pub data Service { years: ServiceYears, days: Size = 0 }
 // Service is written as baseball writes it: 2.045 is 2 years and 45 days.
 pub fn Service.notation(self) -> Text { "{@years}.{@days.zero_pad(3)}" }
 
-// Both dates are days of the season.
-pub data Season { first: Date, last: Date }
+// Both dates are days of the season. A short one may count as more days of service than it has.
+pub data Season { first: Date, last: Date, counts_as: Int? = none }
   where first <= last, "a season can't end before it begins",
-    time.days_between(first, last) < 366, "a season can't be longer than a year"
+    time.days_between(first, last) < 366, "a season can't be longer than a year",
+    counts_as is none or (counts_as is some(days) and time.days_between(first, last) < days <= 366),
+    "counts_as must be from the season's length to 366"
+
+pub fn Season.scale(self) -> Scale {
+  counts_as = @counts_as else return Scale {}
+  Scale { length: time.days_between(@first, @last) + 1, counts_as }
+}
 
 pub type Calendar = List<Season>
   where it.size > 0, "needs at least one season",
@@ -123,10 +131,10 @@ pub fn League.service_of(self, days: Size) -> Service {
   Service { years: days / @days_per_year, days: days % @days_per_year }
 }
 
-// The same dates in another year, or none if that's outside the years 0 to 9999.
+// The same season in another year, or none if that's outside the years 0 to 9999.
 fn Season.years_later(self, years: Int) -> Season? {
   first = try @first.plus_months(12 * years)
-  Season { first, last: try first.plus_days(time.days_between(@first, @last)) }
+  Season { ..self, first, last: try first.plus_days(time.days_between(@first, @last)) }
 }
 
 // The seasons that open in the calendar's last twelve months, or else just its last one.
@@ -143,7 +151,7 @@ fn League.first_year(self) -> [Season] {
 }
 
 // Returns the season at this position. Past the end of the calendar it's an estimate: each season
-// of the last year opens again on the same date every year, and is as long.
+// of the last year opens again on the same date every year, as long and scaled alike.
 pub fn League.season_or_estimate(self, position: Size) -> Season? {
   if position < @seasons.size { return @seasons[position] }
 

@@ -32,6 +32,37 @@ test "a league that makes no sense is refused" {
   expect problem("", `{"first": "2024-04-01", "last": "2025-04-02"}`).contains("than a year")
 }
 
+fn short_season(counts_as: Str) -> Text {
+  `{"first": "2020-07-23", "last": "2020-09-27", "counts_as": ` + counts_as + "}"
+}
+
+fn short_league(counts_as: Str) -> League {
+  League.from_json(league_json("", short_season(counts_as)))
+}
+
+test "a season may count as any whole number of days from its length to 366" {
+  counts_as = each(67, 186, 366)
+  expect short_league("{counts_as}").seasons[0].scale() == Scale { length: 67, counts_as }
+  expect short_league("null").seasons[0].scale() == Scale {}
+}
+
+test "a season can't count as any other number" {
+  for number in ["-186", "0", "66", "367", "9223372036854775807"] {
+    expect problem("", short_season(number)).contains("from the season's length to 366")
+  }
+
+  for number in ["186.5", "186.0", `"186"`] {
+    expect problem("", short_season(number)).starts_with(`"seasons[0].counts_as": must be`)
+  }
+
+  expect problem("", short_season("99999999999999999999")).ends_with("is out of range")
+}
+
+test "an estimated season is scaled like the one that it repeats" {
+  expect short_league("186").season_or_estimate(3)
+    == Season { first: date("2023-07-23"), last: date("2023-09-27"), counts_as: 186 }
+}
+
 expect majors().service_of(171).notation() == "0.171"
 expect majors().service_of(172).notation() == "1.000"
 expect majors().service_of(389).notation() == "2.045"

@@ -1,0 +1,17 @@
+// How the real days of a season turn into days of service.
+import ./league { DaysInYear }
+
+// Each `length` real days earn `counts_as` days of service. By default, a day earns a day.
+pub data Scale { length: DaysInYear = 1, counts_as: DaysInYear = 1 } where length <= counts_as
+
+// The service that a season's days earn in all, to the nearest day, with a half going up.
+pub fn Scale.service_for(self, days: Size) -> Size {
+  (2 * days * @counts_as + @length) / (2 * @length)
+}
+
+// The fewest days that earn this much service, or more.
+pub fn Scale.days_to_earn(self, service: Size) -> Size {
+  require service >= 1
+
+  ((2 * service - 1) * @length).ceil_div(2 * @counts_as)
+}
