@@ -1,6 +1,7 @@
 // A player's two counts, service time and option years, season by season. Nothing outside this
 // module can change them, except by counting days.
 import ./league { Day, DaysInYear, League }
+import ./scale { Scale }
 
 // The league's numbers that the counts depend on.
 pub data Limits {
@@ -14,7 +15,7 @@ pub data Limits {
 pub data Tally {
   top_days: Size = 0,  // on the top-level roster or its injured list
   option_days: Size = 0,
-  service: Size = 0,
+  service: Size = 0,  // the only one that's scaled
   used_option: Bool = false,
 }
 
@@ -22,8 +23,9 @@ pub data Tally {
 pub data Prior { service: Size = 0, options_used: Size = 0 }
 
 // Service that was earned a day at a time from `first` to `last`, or all at once if they're the
-// same day. It brought the career's service to `total`.
-data Credit { first: Day, last: Day, total: Int }
+// same day. It brought the season's days that earn service to `days`, and the career's service from
+// `opening`, when the season opened, to `total`.
+data Credit { first: Day, last: Day, days: Size, scale: Scale, opening: Size, total: Int }
 
 pub type Counts {
   pub readonly limits: Limits,
@@ -34,8 +36,9 @@ pub type Counts {
   finished_options: Size,
   credits: List<Credit> = [],
 }
-  // A season earns its top-level days, and never more than a full year.
-  claim @current.service == min(@current.top_days, @limits.days_per_year)
+  // No season earns more than a full year. What each does earn is claimed of Player, who has the
+  // calendar.
+  claim @current.service <= @limits.days_per_year
   claim @current.used_option == (@current.option_days >= @limits.option_days)
   claim every tally in @finished { is_settled(tally, @limits) }
   claim @finished_service == @prior.service + @finished.sum(tally => tally.service)
@@ -48,10 +51,8 @@ pub type Counts {
   claim every method { @limits == old @limits and @prior == old @prior }
 
 spec fn is_settled(tally: Tally, limits: Limits) -> Bool {
-  is_short = tally.option_days < limits.option_days
-  credited = if is_short and limits.credits_short_options { tally.option_days } else { 0 }
-  tally.used_option == not is_short
-    and tally.service == min(tally.top_days + credited, limits.days_per_year)
+  tally.used_option == (tally.option_days >= limits.option_days)
+    and tally.service <= limits.days_per_year
 }
 
 pub fn Counts.new(league: League, prior: Prior = Prior {}) -> Counts {
@@ -83,20 +84,28 @@ pub fn Counts.options_left(self) -> Size { @limits.option_years - @options_used(
 pub fn Counts.has_option(self) -> Bool { @current.used_option or @options_left() > 0 }
 
 // Counts the days from `first` to `last`, which are all in the current season, as spent at the top
-// level.
-pub fn Counts.add_top_days(edit self, first: Day, last: Day) {
+// level. `scale` is that season's.
+pub fn Counts.add_top_days(edit self, first: Day, last: Day, scale: Scale = Scale {}) {
   require first <= last
 
   claim @current.top_days == old @current.top_days + last - first + 1
-  claim @current.service == min(old @current.service + last - first + 1, @limits.days_per_year)
   claim @current.option_days == old @current.option_days and @finished == old @finished
 
   days = last - first + 1
-  earned = min(days, @limits.days_per_year - @current.service)
+  @earn(days, first, last, scale)
   @current.top_days += days
+}
+
+// Credits the service that `more` days earn on top of the season's top days. It's the season's
+// total that's rounded, so it makes no difference how its days are split up.
+fn Counts.earn(edit self, more: Size, first: Day, last: Day, scale: Scale) {
+  days = @current.top_days + more
+  gain = scale.service_for(days) - scale.service_for(@current.top_days)
+  earned = min(gain, @limits.days_per_year - @current.service)
   @current.service += earned
   if earned > 0 {
-    @credits.push(Credit { first, last: first + earned - 1, total: @service() })
+    opening = @finished_service
+    @credits.push(Credit { first, last, days, scale, opening, total: opening + @current.service })
   }
 }
 
@@ -113,7 +122,7 @@ pub fn Counts.add_option_days(edit self, days: Size) {
 
 // Ends the current season on its last day. Only now is it known whether his time on option was too
 // short to use an option year, in which case the league may credit it as service.
-pub fn Counts.finish_season(edit self, last: Day) {
+pub fn Counts.finish_season(edit self, last: Day, scale: Scale = Scale {}) {
   claim @finished.size == (old @finished).size + 1 and @current == Tally {}
   claim @options_used() == (old self).options_used()
 
@@ -123,11 +132,7 @@ pub fn Counts.finish_season(edit self, last: Day) {
   claim @finished[@finished.size - 1].option_days == old @current.option_days
 
   if @limits.credits_short_options and not @current.used_option {
-    earned = min(@current.option_days, @limits.days_per_year - @current.service)
-    @current.service += earned
-    if earned > 0 {
-      @credits.push(Credit { first: last, last, total: @finished_service + @current.service })
-    }
+    @earn(@current.option_days, last, last, scale)
   }
 
   @finished_service += @current.service
@@ -136,13 +141,14 @@ pub fn Counts.finish_season(edit self, last: Day) {
   @current = Tally {}
 }
 
-// Returns the day whose service brought him to `days` in all, or none if he hasn't that many, or
-// already had them in his balance.
+// Returns the first day that brought his service to `days` or past it, or none if he hasn't that
+// many, or already had them in his balance.
 pub fn Counts.reached_on(self, days: Int) -> Day? {
   require days >= 1
 
   if days <= @prior.service { return none }
 
   credit = try @credits.first_where(each => each.total >= days)
-  max(credit.first, credit.last - (credit.total - days))
+  spare_days = credit.days - credit.scale.days_to_earn(days - credit.opening)
+  max(credit.first, credit.last - spare_days)
 }

@@ -54,3 +54,29 @@ test "the service in a balance has no dates" {
   counts.add_top_days(1, 10)
   expect [100, 101, 110].map(days => counts.reached_on(days)) == [none, some(1), 10]
 }
+
+const short = Scale { length: 67, counts_as: 186 }
+
+test "a scaled season's total is rounded, however its days are split" {
+  split = each(1..30)
+  var counts = Counts.new(majors())
+  counts.add_top_days(1, split, short)
+  counts.add_top_days(split + 11, 40, short)
+  expect counts.current == Tally { top_days: 30, service: 83 }
+}
+
+test "a scaled season earns at most a full year too" {
+  var counts = Counts.new(majors(), Prior { service: 100 })
+  counts.add_top_days(1, 67, short)
+  expect counts.current == Tally { top_days: 67, service: 172 }
+  expect [269, 270, 272, 273].map(days => counts.reached_on(days)) == [some(61), 62, 62, none]
+}
+
+test "a short option joins his top days before they're scaled, and is dated on the last day" {
+  var counts = Counts.new(majors())
+  counts.add_top_days(1, 2, short)
+  counts.add_option_days(2)
+  counts.finish_season(67, short)
+  expect counts.finished == [Tally { top_days: 2, option_days: 2, service: 11 }]
+  expect [3, 4, 6, 7, 11].map(days => counts.reached_on(days)) == [some(1), 2, 2, 67, 67]
+}

@@ -54,8 +54,8 @@ fn project(player: Player, needed: Int) -> Day? {
     last = season.last.day_number()
 
     // A leap day can make two estimates overlap, and leave a one-day season no day of its own.
-    if first <= last { counts.add_top_days(first, last) }
-    counts.finish_season(last)
+    if first <= last { counts.add_top_days(first, last, season.scale()) }
+    counts.finish_season(last, season.scale())
     next_day = last + 1
     position += 1
   }

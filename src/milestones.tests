@@ -93,11 +93,20 @@ test "a day that two estimates share is counted once" {
 }
 
 // The model's seasons are a few days long, so this tries seasons of up to a whole year.
-test "a player who stays up gains each right on the day that was projected" (seed: u32) {
+test "a player who stays up gains each right on the day that was projected" (
+  seed: u32,
+  is_scaled: Bool,
+) {
   var rng = random.new(seed), seasons = List<Season>(), day = 19_000
   for _ in 0..12 {
     last = day + (if rng.below(4) == 0 { 365 } else { 120 + rng.below(246) })
-    seasons.push(Season { first: Date.from_day_number(day), last: Date.from_day_number(last) })
+    counts_as = if is_scaled { 366 - rng.below(366 - (last - day)) } else { none }
+    seasons.push(Season {
+      first: Date.from_day_number(day),
+      last: Date.from_day_number(last),
+      counts_as,
+    })
+
     day = last + 1 + rng.below(200)
   }
 

@@ -30,25 +30,47 @@ data Rules {
   clubs: List<Name>?,
 }
 
-data Span { first: Int, last: Int }
+data Span { first: Int, last: Int, counts_as: Int? }
 
 fn Span.years_later(self, years: Int) -> Span {
   Date { year, month, day } = Date.from_day_number(@first)
   opening = Date.of(year + years, month, day) else Date { year: year + years, month: 2, day: 28 }
-  Span { first: opening.day_number(), last: opening.day_number() + @last - @first }
+  Span { ..self, first: opening.day_number(), last: opening.day_number() + @last - @first }
 }
 
 fn Span.season(self) -> Season {
-  Season { first: Date.from_day_number(@first), last: Date.from_day_number(@last) }
+  Season {
+    first: Date.from_day_number(@first),
+    last: Date.from_day_number(@last),
+    counts_as: @counts_as,
+  }
 }
 
-// Seasons last 1 to 10 days. Some have no winter between them, and some have more than a year.
+fn Span.scaled(self, days: Int) -> Int {
+  length = @last - @first + 1
+  shares = days * (@counts_as else length)
+  shares / length + (if 2 * (shares % length) >= length { 1 } else { 0 })
+}
+
+// Most are only a little more than the season's length, or its first day would earn a whole year.
+fn draw_counts_as(edit rng: Rng, length: Int) -> Int? {
+  match rng.below(8) {
+    0..=1 => none
+    2 => 366 - rng.below(2)
+    else => length + rng.below(2 * length)
+  }
+}
+
+// Seasons last 1 to 10 days. Some have no winter between them, and some have more than a year. Half
+// of the leagues scale some.
 fn draw_rules(edit rng: Rng) -> Rules {
   listed = 1 + rng.below(16)
+  is_scaled = rng.below(2) == 0
   var seasons = List<Span>(), day = 19_700 + rng.below(90)  // The calendar may pass 2024-02-29.
   for _ in 0..listed {
     last = day + rng.below(10)
-    seasons.push(Span { first: day, last })
+    counts_as = if is_scaled { draw_counts_as(edit rng, last - day + 1) } else { none }
+    seasons.push(Span { first: day, last, counts_as })
     day = last + 1 + (if rng.below(20) == 0 { 400 } else { rng.below(5) })
   }
 
@@ -204,7 +226,8 @@ fn Model.tally(self, position: Int) -> Tally {
   option_days = @diary[position].count(level => level is :optioned)
   used_option = option_days >= @rules.option_days
   is_repaid = @rules.credits and position < @diary.size - 1 and not used_option
-  service = min(top_days + (if is_repaid { option_days } else { 0 }), @rules.year)
+  days = top_days + (if is_repaid { option_days } else { 0 })
+  service = min(@rules.seasons[position].scaled(days), @rules.year)
   Tally { top_days, option_days, service, used_option }
 }
 

@@ -208,12 +208,12 @@ fn Player.advance_within_season(edit self, day: Day) {
   last = min(day - 1, season.last.day_number())
   if first <= last {
     if @level is :recalled { @level = :top }
-    if @level is :top { @counts.add_top_days(first, last) }
+    if @level is :top { @counts.add_top_days(first, last, season.scale()) }
     if @level is :optioned { @counts.add_option_days(last - first + 1) }
   }
 
   if last == season.last.day_number() {
-    @counts.finish_season(last)
+    @counts.finish_season(last, season.scale())
     if @level is :optioned { @level = :recalled }
   }
 
