@@ -19,6 +19,8 @@ import ./src/report as reports
 import ./src/rights
 import ./src/scale
 
+pub type SeasonDays = scale.SeasonDays
+
 // What a league supplies.
 pub type League = leagues.League
 pub type Thresholds = leagues.Thresholds

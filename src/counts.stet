@@ -23,9 +23,15 @@ pub data Tally {
 pub data Prior { service: Size = 0, options_used: Size = 0 }
 
 // Service that was earned a day at a time from `first` to `last`, or all at once if they're the
-// same day. It brought the season's days that earn service to `days`, and the career's service from
-// `opening`, when the season opened, to `total`.
-data Credit { first: Day, last: Day, days: Size, scale: Scale, opening: Size, total: Int }
+// same day. A career has many of these and each move copies them, so their fields are narrow.
+data Credit {
+  first: i32,
+  last: i32,
+  scale: Scale,
+  season_days: u16,     // the season's days that earn service, up to the end of `last`
+  season_service: u16,  // what they earned
+  total: Int,           // the career's service by then
+}
 
 pub type Counts {
   pub readonly limits: Limits,
@@ -104,8 +110,14 @@ fn Counts.earn(edit self, more: Size, first: Day, last: Day, scale: Scale) {
   earned = min(gain, @limits.days_per_year - @current.service)
   @current.service += earned
   if earned > 0 {
-    opening = @finished_service
-    @credits.push(Credit { first, last, days, scale, opening, total: opening + @current.service })
+    @credits.push(Credit {
+      first: i32(first),
+      last: i32(last),
+      scale,
+      season_days: u16(days),
+      season_service: u16(@current.service),
+      total: @finished_service + @current.service,
+    })
   }
 }
 
@@ -149,6 +161,7 @@ pub fn Counts.reached_on(self, days: Int) -> Day? {
   if days <= @prior.service { return none }
 
   credit = try @credits.first_where(each => each.total >= days)
-  spare_days = credit.days - credit.scale.days_to_earn(days - credit.opening)
-  max(credit.first, credit.last - spare_days)
+  needed_in_season = days - (credit.total - credit.season_service)
+  spare_days = credit.season_days - credit.scale.days_to_earn(needed_in_season)
+  max(Int(credit.first), credit.last - spare_days)
 }

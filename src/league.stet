@@ -27,7 +27,7 @@ pub data Season { first: Date, last: Date, counts_as: Int? = none }
 
 pub fn Season.scale(self) -> Scale {
   counts_as = @counts_as else return Scale {}
-  Scale { length: time.days_between(@first, @last) + 1, counts_as }
+  Scale { length: u16(time.days_between(@first, @last) + 1), counts_as: u16(counts_as) }
 }
 
 pub type Calendar = List<Season>

@@ -41,7 +41,7 @@ fn short_league(counts_as: Str) -> League {
 }
 
 test "a season may count as any whole number of days from its length to 366" {
-  counts_as = each(67, 186, 366)
+  counts_as = u16(each(67, 186, 366))
   expect short_league("{counts_as}").seasons[0].scale() == Scale { length: 67, counts_as }
   expect short_league("null").seasons[0].scale() == Scale {}
 }

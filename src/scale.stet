@@ -1,8 +1,9 @@
 // How the real days of a season turn into days of service.
-import ./league { DaysInYear }
+
+pub type SeasonDays = u16 where 1 <= it <= 366
 
 // Each `length` real days earn `counts_as` days of service. By default, a day earns a day.
-pub data Scale { length: DaysInYear = 1, counts_as: DaysInYear = 1 } where length <= counts_as
+pub data Scale { length: SeasonDays = 1, counts_as: SeasonDays = 1 } where length <= counts_as
 
 // The service that a season's days earn in all, to the nearest day, with a half going up.
 pub fn Scale.service_for(self, days: Size) -> Size {

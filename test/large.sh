@@ -48,3 +48,8 @@ cmp carried.csv whole.csv
 
 "$PROGRAM" roster league.json since.csv --balances 2000.csv --on 2027-01-01 > roster
 test "$(grep -c 'unsigned  *8\.132  *1 ' roster)" = 25000
+
+# If every season's 183 days count as 190, each of those with 152 earns 158.
+sed 's/-09-30"/&, "counts_as": 190/g' league.json > scaled.json
+"$PROGRAM" roster scaled.json moves.csv --on 2027-01-01 > roster
+test "$(grep -c 'unsigned  *8\.144  *1 ' roster)" = 25000
