@@ -89,12 +89,18 @@ pub fn Counts.options_left(self) -> Size { @limits.option_years - @options_used(
 // An option year that's in use lasts for the whole season, even if it was his last.
 pub fn Counts.has_option(self) -> Bool { @current.used_option or @options_left() > 0 }
 
+// Whether the current season has earned what its top days come to by this scale.
+spec fn Counts.goes_by(self, scale: Scale) -> Bool {
+  @current.service == min(scale.earned_by(@current.top_days), @limits.days_per_year)
+}
+
 // Counts the days from `first` to `last`, which are all in the current season, as spent at the top
 // level. `scale` is that season's.
 pub fn Counts.add_top_days(edit self, first: Day, last: Day, scale: Scale = Scale {}) {
   require first <= last
 
   claim @current.top_days == old @current.top_days + last - first + 1
+  claim if (old self).goes_by(scale) { @goes_by(scale) }
   claim @current.option_days == old @current.option_days and @finished == old @finished
 
   days = last - first + 1
@@ -142,6 +148,14 @@ pub fn Counts.finish_season(edit self, last: Day, scale: Scale = Scale {}) {
   claim @finished[..(old @finished).size] == old @finished
   claim @finished[@finished.size - 1].top_days == old @current.top_days
   claim @finished[@finished.size - 1].option_days == old @current.option_days
+
+  // A short option joins his top days before they're scaled.
+  claim if (old self).goes_by(scale) {
+    tally = @finished[@finished.size - 1]
+    is_credited = @limits.credits_short_options and tally.option_days < @limits.option_days
+    days = tally.top_days + (if is_credited { tally.option_days } else { 0 })
+    tally.service == min(scale.earned_by(days), @limits.days_per_year)
+  }
 
   if @limits.credits_short_options and not @current.used_option {
     @earn(@current.option_days, last, last, scale)

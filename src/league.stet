@@ -3,6 +3,7 @@ import json { Json }
 import time { Date }
 import ./moves { Name }
 import ./scale { Scale }
+import ./service_rules { scaled }
 
 // A date as a count of days, which is what the arithmetic uses.
 pub type Day = time.DayNumber
@@ -26,6 +27,8 @@ pub data Season { first: Date, last: Date, counts_as: Int? = none }
     "counts_as must be from the season's length to 366"
 
 pub fn Season.scale(self) -> Scale {
+  claim every days: Int { result.earned_by(days) == scaled(days, self) }
+
   counts_as = @counts_as else return Scale {}
   Scale { length: u16(time.days_between(@first, @last) + 1), counts_as: u16(counts_as) }
 }

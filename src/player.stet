@@ -10,6 +10,7 @@ import ./move_rules { has_made, holds, is_allowed, is_newcomer, is_recent, is_un
 import ./moves { Kind, Name, Refusal }
 import ./passing_days { has_counted_days, has_opened, has_same_start, has_same_file }
 import ./rights { Right }
+import ./service_rules { earned_in_all, earned_so_far }
 
 pub type Level =
   | unsigned
@@ -38,6 +39,13 @@ pub type Player {
   claim @counts.limits.option_days == @league.option_days
   claim @counts.limits.credits_short_options == @league.credits_short_options
   claim is_next_to_end(@league.seasons, @first_season + @counts.finished.size, @today)
+  // Each season has earned just what its days come to, by its own length and `counts_as`.
+  claim every index, tally in @counts.finished {
+    tally.service == earned_in_all(tally, @league.seasons[@first_season + index], @league)
+  }
+  claim if @league.seasons.get(@first_season + @counts.finished.size) is some(season) {
+    @counts.current.service == earned_so_far(@counts.current, season, @league)
+  }
   // No day that's past the calendar is ever taken for one without service.
   claim not @league.has_run_out(@today)
   // Nothing counts for a season before it opens, and once it has, nobody is waiting for it.
