@@ -34,13 +34,13 @@ bad input, and 3 if the output couldn't be written.
 
 | Field | Meaning |
 |-|-|
-| `days_per_year` | The days at the top level, or on its injured list, that make a year of service |
+| `days_per_year` | The days at the top level, or on its injured list, that make a year of service. No season earns more |
 | `option_years` | The option years in a career |
 | `option_days` | The days on option in one season that use an option year |
 | `credits_short_options` | Whether fewer days than that count as service when the season ends. False if it's left out |
 | `waiver_days`, `consent_days` | How long cleared waivers and a consent last, counting their first day |
 | `rights` | The service, as `{"years": 2, "days": 118}`, that earns `arbitration`, `free_agency`, `refuse_outright`, `refuse_demotion` and `refuse_trade`. `refuse_trade_with_club` is how much of the last must be with his present club, and more than zero of it is bad input without `refuse_trade`, which may be 0 years. Leave out any that the league lacks |
-| `seasons` | The `first` and `last` day of each season, in order |
+| `seasons` | The `first` and `last` day of each season, in order. A short one may have [`counts_as`](#short-seasons) |
 | `years_without_season` | Just those calendar years, between the first season's opening and the last's, in which no listed season opens. In any order, and empty if it's left out |
 | `clubs` | At least two different names, none blank. A move that names any other club, compared exactly, is refused as `unknown_club`, and a report's lines for signings and trades are about these clubs. If it's left out, any name is a club, even a misspelled one |
 
@@ -54,6 +54,24 @@ is estimated to have ended. Estimates repeat the seasons of the calendar's neare
 have two limits:
 - If an unlisted earlier season ended later than estimated, its last days are missed.
 - A league that moved its one season may be projected to play two a year.
+
+### Short seasons
+The 2020 season ran for 67 days, and the league counted it as 186:
+
+    {"first": "2020-07-23", "last": "2020-09-27", "counts_as": 186}
+
+`counts_as` is a whole number from the season's length, counting its first and last days, to 366. Any
+other number is bad input. A player's service for that season is his days at the top level, times
+`counts_as`, divided by the length, so 30 days earn 83. It grows day by day, up to a full year. The
+season's total so far is rounded to the nearest day, with a half going up. A short option's credit
+joins his top days when the season ends, before they're scaled.
+
+Rights, time with a club, projected dates and balances go by the scaled service, and a threshold is
+reached on the first day that brings him to it or past it. An estimated season is scaled like the one
+that it repeats. Option years, waivers and consent go by real days.
+
+A season line shows real top days and option days, and scaled service days. In JSON, its `season` has
+`counts_as` if the league gave one.
 
 ## The moves
 [demo/moves.csv](demo/moves.csv) has the columns `date`, `player`, `move` and `club`. Rows may be in
@@ -162,7 +180,9 @@ Proved, for any league and any moves:
   for a short option.
 - **The calendar.** No report is given, and no move is accepted, later than the day after the last
   listed season. Every date from the first opening to that day is covered.
-- **Service.** No season earns him more than a full year, and his service never goes down.
+- **Service.** A listed season earns him just his top days, with a short option's credit once it has
+  ended, scaled and rounded as above if it has `counts_as`. Scaling never costs him a day. No season
+  earns him more than a full year, and his service never goes down.
 - **Options.** A season uses at most one of his option years, and he never uses more than the league
   allows. He is never on option without an option year to cover it.
 - **Trades.** A trade leaves him at his level. On that day and every later one until his next move,
@@ -191,14 +211,15 @@ Proved, for any league and any moves:
   as he does, through any days and moves, and is refused the same moves for the same reasons.
 
 The rules that the proofs hold the code to are written out in
-[src/passing_days.stet](src/passing_days.stet), [src/move_rules.stet](src/move_rules.stet) and
-[src/carry_rules.stet](src/carry_rules.stet). The proofs begin with a league, balances and moves that
-have been read, and end at the data of a report or a row. They're about calls that return, so they
-don't rule out a panic. Those about replays are for the callbacks that this project passes. The
-functions in service_time.stet just call those in src/, which is only tested.
+[src/passing_days.stet](src/passing_days.stet), [src/service_rules.stet](src/service_rules.stet),
+[src/move_rules.stet](src/move_rules.stet) and [src/carry_rules.stet](src/carry_rules.stet). The proofs
+begin with a league, balances and moves that have been read, and end at the data of a report or a row.
+They're about calls that return, so they don't rule out a panic. Those about replays are for the
+callbacks that this project passes. The functions in service_time.stet just call those in src/, which
+is only tested.
 
 Only tested, by examples and against a day-by-day model of generated leagues with several players:
-- The dates that rights are reached and begin, past or projected.
+- The dates that rights are reached and begin, past or projected, in scaled seasons too.
 - How far the calendar reaches before its first season.
 - Which reason a refusal gives.
 - The rest of a report: his club, his injury, its season lines, and which rights and clubs it lists, in
@@ -207,6 +228,6 @@ Only tested, by examples and against a day-by-day model of generated leagues wit
   accepted as balances, and that later season lines and dates come out the same.
 
 Checked as a league or a move is read or built: that the league's numbers, thresholds, calendar,
-`years_without_season` and `clubs` make sense, and that a move has a club just when it needs one.
-Balances are checked as a book starts from them. Those checks, reading the files, printing and the exit
-codes are only tested. A million moves take about 1.5 s and 200 MB.
+`counts_as`, `years_without_season` and `clubs` make sense, and that a move has a club just when it
+needs one. Balances are checked as a book starts from them. Those checks, reading the files, printing
+and the exit codes are only tested. A million moves take about 1.5 s and 200 MB.
