@@ -56,9 +56,6 @@ None.
   season opens on that very day, the election is refused only once that season is listed.
 - An unsigned player keeps his counts, and has no projected dates.
 - A season lasts at most 366 days.
-- A season with `counts_as` earns his top days so far, times that, over its length, to the nearest day
-  with a half going up. A short option's credit joins those days before they're scaled. Option years,
-  waivers and consent go by real days, and everything else by the scaled service.
 - `counts_as` is written as the league's other numbers are, so `186.0` is bad input. `null` is the same
   as leaving it out.
 - If he changes clubs in a scaled season, his time with the new one is what his rounded service has
