@@ -177,23 +177,25 @@ code panics.
 Proved, for any league and any moves:
 - **Days.** Each day of a listed season counts once, by the player's level: toward service at the top
   level, hurt or not, and toward an option year on option. No other day counts, apart from the credit
-  for a short option.
+  for a short option. An option ends with its season, so he's at the top level from the next opening
+  day unless a move changes that.
 - **The calendar.** No report is given, and no move is accepted, later than the day after the last
   listed season. Every date from the first opening to that day is covered.
-- **Service.** A listed season earns him just his top days, with a short option's credit once it has
-  ended, scaled and rounded as above if it has `counts_as`. Scaling never costs him a day. No season
-  earns him more than a full year, and his service never goes down.
+- **Service.** A listed season earns him his days at the top level, up to a full year and never more.
+  A short option's credit is added and the days are scaled just as described above. Scaling never costs
+  him a day, and his service never goes down.
 - **Options.** A season uses at most one of his option years, and he never uses more than the league
   allows. He is never on option without an option year to cover it.
 - **Trades.** A trade leaves him at his level. On that day and every later one until his next move,
-  he has exactly the counts that he'd have had without it.
+  he has exactly the service and option years that he'd have had without it.
 - **Waivers and consent.** Nobody is sent down outright without unexpired waivers on file. Nobody who
-  may refuse a demotion or a trade undergoes it without unexpired consent on file. Each paper gets on
-  file only by its own move, dated that day. A demotion spends the waivers and the consent to it, and
-  a trade or the end of a contract voids every paper. His time with a club starts again only when he
-  joins a different one.
-- **Clubs.** Where the league lists its clubs, no player ever belongs to another or has a consent on
-  file for one, and no line of a report's moves names one.
+  may refuse a demotion or a trade undergoes it without unexpired consent on file. A release and a new
+  signing need neither, even if they put him in the same club's minors on the same day.
+- **Paperwork.** Waivers or a consent get on file only by their own move, dated that day. A demotion
+  spends the waivers and the consent to it. A trade or the end of a contract voids all his paperwork.
+- **Clubs.** His time with a club starts again only when he joins a different one. Where the league
+  lists its clubs, no other is ever a player's club, or is named in a consent on file or in a report's
+  moves.
 - **Moves.** On a date that the calendar covers, and that isn't before the balances or his last move,
   a move is accepted exactly when the rules allow it. It changes no other player, and a refused move
   changes nothing.
@@ -201,22 +203,23 @@ Proved, for any league and any moves:
   Its caller hears of just the refused ones, in that order.
 - **Reports.** A report has his level, service and option years, and says truly whether he holds each
   right that it lists. It has a line for every move but paperwork. A move that it shows as permitted
-  would be accepted that day, and it refuses none that would be. A general line is about the league's
-  clubs, and a trade's is about one that he hasn't agreed to.
+  would be accepted that day, and one that it shows as refused would not. If a signing or a trade is
+  permitted and names no club, that's for any club of the league but his own. If a trade needs his
+  consent, that's for the clubs that he hasn't agreed to.
 - **Balances.** If balances are accepted, each player starts just as his row says, with no paperwork,
   and nobody has a move or a report before their date. A report shows the balance that he started from.
   He never has less service than it gave him, or uses more option years than it left him.
-- **Carrying a player forward.** His row gives him just as he stands. If no season is under way and none
-  of his paperwork is good, one who starts from that row keeps the same club, level, counts and rights
-  as he does, through any days and moves, and is refused the same moves for the same reasons.
+- **Carrying a player forward.** The balance that's made for him has his club, level, injury and counts
+  on its date. If no season is under way and none of his paperwork is still good, starting again from it
+  never makes a difference to those, to the rights that he holds, or to which moves are refused and why.
 
 The rules that the proofs hold the code to are written out in
 [src/passing_days.stet](src/passing_days.stet), [src/service_rules.stet](src/service_rules.stet),
 [src/move_rules.stet](src/move_rules.stet) and [src/carry_rules.stet](src/carry_rules.stet). The proofs
 begin with a league, balances and moves that have been read, and end at the data of a report or a row.
-They're about calls that return, so they don't rule out a panic. Those about replays are for the
-callbacks that this project passes. The functions in service_time.stet just call those in src/, which
-is only tested.
+They're about calls that return, so they don't rule out a panic. Replays are proved with this project's
+own `on_refusal` callbacks, and not with one that you pass. That the command and service_time.stet call
+the proved code correctly is only tested.
 
 Only tested, by examples and against a day-by-day model of generated leagues with several players:
 - The dates that rights are reached and begin, past or projected, in scaled seasons too.
