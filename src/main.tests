@@ -784,3 +784,50 @@ test "a veteran's trade lines come in order of club name" with scenarios {
     expect flo.moves.filter_map(verdict => verdict.club) == ["Herons", "Pilots"]
   })
 }
+
+// The demo's whole league, with these rows as its balances and no moves.
+fn with_table(rows: Str, scene: fn()) {
+  with_demo(() => {
+    set_moves([])
+    write_file("table", table_of(rows).stdout)
+    scene()
+  })
+}
+
+// The last line that a run printed, with one space between its words.
+fn last_line(result: CommandResult) -> Text {
+  (result.stdout.lines().last() else "").words().list().join(" ")
+}
+
+fn option_warning(name: Str, line: Int) -> Text {
+  "service-time: warning: table: {name} is optioned on line {line}, so he is down for the coming "
+    + "season: write recalled if his option has ended\n"
+}
+
+test "optioned in a winter table costs him the coming season, and every command warns of it"
+    with scenarios {
+  with_table("2025-09-29,Al,Owls,optioned,no,5.100,5.100,1", () => {
+    roster = run_from_balances("roster", "--on 2026-09-28")
+    expect last_line(roster).starts_with("Al Owls recalled 5.100 0 ")
+    results = [
+      roster,
+      run_from_balances("check"),
+      run_from_balances("player", "Al --on 2026-09-28"),
+      run_from_balances("balances", "--before 2026-09-28"),
+    ]
+
+    for result in results {
+      expect (result.exit_code, result.stderr) == (0, option_warning("Al", 2))
+    }
+  })
+}
+
+test "there's no warning for recalled, or for optioned on an opening day" with scenarios {
+  (row, expected) = each(
+    ("2025-09-29,Al,Owls,recalled,no,5.100,5.100,1", "Al Owls top 6.100 1 "),
+    ("2026-03-26,Al,Owls,optioned,no,5.100,5.100,1", "Al Owls recalled 5.100 0 "),
+  )
+  with_table(row, () => {
+    expect roster_line("2026-09-28 --balances table").starts_with(expected)
+  })
+}
