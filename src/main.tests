@@ -2,6 +2,7 @@
 import tasks
 import server/scenarios { CommandResult, read_file, run_command, write_file }
 import ./book { replay }
+import ./player { Level }
 
 const demo_league: [u8] = embed "../demo/league.json"
 const demo_moves: [u8] = embed "../demo/moves.csv"
@@ -829,5 +830,53 @@ test "there's no warning for recalled, or for optioned on an opening day" with s
   )
   with_table(row, () => {
     expect roster_line("2026-09-28 --balances table").starts_with(expected)
+  })
+}
+
+// Each command, with what it needs to answer for Al on a day that a balance could have.
+fn commands_on(day: Str) -> List<(Text, Text)> {
+  [
+    ("check", ""),
+    ("roster", "--on {day}"),
+    ("roster", "--on {day} --json"),
+    ("player", "Al --on {day}"),
+    ("player", "Al --on {day} --json"),
+    ("balances", "--before {day}"),
+  ]
+}
+
+// Days that the demo's balances could have, at each end of its calendar and around a winter.
+table TableDay    | date: Str    | is_opening: Bool {
+  first_in_reach  | "2014-10-05" | false
+  first_opening   | "2015-04-05" | true
+  after_a_season  | "2025-09-29" | false
+  eve_of_a_season | "2026-03-25" | false
+  opening         | "2026-03-26" | true
+  last_opening    | "2027-03-25" | true
+  last_in_reach   | "2027-09-27" | false
+}
+
+data DrawnRow { level: Level, is_injured: Bool, follows_blank_line: Bool }
+
+test "every command warns once of each row that may not mean to send him down, and of no other" (
+  day: TableDay,
+  drawn: [DrawnRow; 4],
+) with scenarios {
+  var rows = List<Text>(), warnings = ""
+  for position, row in drawn {
+    name = ["Di", "Al", "Cy", "Bo"][position]
+    injured = if row.is_injured and row.level is not :unsigned { "yes" } else { "no" }
+    if row.follows_blank_line { rows.push("") }
+    rows.push("{day.date},{name},Owls,{row.level.name},{injured},1.000,1.000,1")
+    if row.level is :optioned and not day.is_opening {
+      warnings.add(option_warning(name, 1 + rows.size))
+    }
+  }
+
+  with_table(rows.join("\n"), () => {
+    for (command, arguments) in commands_on("2027-09-27") {
+      CommandResult { exit_code, stdout, stderr } = run_from_balances(command, arguments)
+      expect (exit_code, stderr) == (0, warnings) and not stdout.is_empty()
+    }
   })
 }
