@@ -64,6 +64,8 @@ None.
 - Seasons outside the calendar are estimated to repeat those of its nearest twelve months, so a league
   that plays several a year has to list a whole year's.
 - A balance's `options_left` is plain digits, so `1.0` is bad input.
+- The warning of an `optioned` row comes before any refusal. It's given even for a row that `balances`
+  printed, or a player whom the moves then promote. The library gives none.
 - A right that his balance met, and that he loses by changing clubs, has dates when he earns it again.
 - Printed balances have each name exactly as it is, even one that a spreadsheet would take for a
   formula. A name that was built in code with spaces around it loses them when the CSV is read.

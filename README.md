@@ -113,13 +113,25 @@ The file is read as the moves are. It has one row for each player, with every co
 | `date` | The row gives him at the start of this day, before its moves. It's the same in every row, and is between seasons or an opening day. The calendar has to reach it, so list the coming season |
 | `player` | His name |
 | `club` | His club, or his last if he's unsigned. If the league lists its clubs, it's one of them |
-| `level` | `top`, `recalled`, `optioned`, `minors` or `unsigned` |
+| `level` | One of the five below |
 | `injured` | `yes` or `no`, and `no` if he's unsigned |
 | `service` | Years, a point and exactly three digits of days, as in `2.100`. A spreadsheet's `2.1` won't do. The days are fewer than `days_per_year`. The years, plus one for each listed season that's still to come, are at most 3,652,425 |
 | `club_service` | The part of his service that's with that club, written the same way |
 | `options_left` | From 0 to the league's `option_years`, and at least 1 if he's `optioned` |
 
 Anything else is bad input, and the message names the line. A header with no rows changes nothing.
+
+| Level | Meaning |
+|-|-|
+| `top` | He's at the top level, and earns service in season, hurt or not |
+| `recalled` | He finished the last season on option, and that option has ended. He earns service from opening day, unless he's sent down again by then |
+| `optioned` | He's down on option until he's promoted or the season ends. Between seasons, it means that he has already been sent down for the coming one |
+| `minors` | He's on a minor league contract, or was sent down outright. He earns no service and uses no option |
+| `unsigned` | He has no club, and keeps his counts |
+
+So in a winter table, a player who finished the year on option is `recalled`, and `optioned` would cost
+him the coming season. Unless the table is dated on an opening day, every command warns on standard error
+of each `optioned` row, by player and line. That doesn't change the exit code.
 
 A player goes on as if he had earned those counts in finished seasons, and has no paperwork. A right
 that his balance meets is "held", with no dates, and his season lines begin after it. `player` shows it

@@ -55,6 +55,12 @@ pub fn date_fault(league: League, date: Date) -> BalanceFault? {
   if league.seasons.any(season => season.first < date <= season.last) { :in_season } else { none }
 }
 
+// Whether it sends him down for a season that's still to open. Its writer may only have meant that
+// he finished the last one on option.
+pub fn Balance.is_optioned_in_winter(self, league: League) -> Bool {
+  @level is :optioned and not league.seasons.any(season => season.first == @date)
+}
+
 // Says why this league can't start a player from this balance, or returns none if it can.
 pub fn Balance.fault(self, league: League) -> BalanceFault? {
   if date_fault(league, @date) is some(fault) { return fault }

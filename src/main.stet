@@ -53,9 +53,21 @@ fn open_book(take league: League, balances_file: cli.File?) -> Book {
   file = balances_file else return Book.new(league)
   text = read_text(file)
   sheet = read_balances(text) catch e { fail BadInput { message: "{file.text()}: {e}" } }
-  Book.from_balances(league, sheet.balances) catch bad {
+  book = Book.from_balances(league, sheet.balances) catch bad {
     fail BadInput { message: "{file.text()}: {bad.fault}, on line {sheet.lines[bad.position]}" }
   }
+
+  for position, row in sheet.balances {
+    if row.is_optioned_in_winter(book.league) {
+      line = sheet.lines[position]
+      complain(
+        "{program}: warning: {file.text()}: {row.player} is optioned on line {line},"
+          + " so he is down for the coming season: write recalled if his option has ended"
+      )
+    }
+  }
+
+  book
 }
 
 fn check_reach(book: Book, date: Date) {
