@@ -880,3 +880,42 @@ test "every command warns once of each row that may not mean to send him down, a
     }
   })
 }
+
+const als_signing = "2025-01-01,Al,sign_major,Owls"
+
+fn outside_calendar(line: Int, move: Str) -> Text {
+  "moves:{line}: {move} is refused: the league's calendar doesn't reach that date\n"
+}
+
+test "a move that's dated past the calendar is reported, though an earlier day is asked for"
+    with scenarios {
+  (date, is_reached) = each(("2062-05-01", false), ("2027-09-28", false), ("2027-09-27", true))
+  expected = if is_reached { (0, "") } else { (1, outside_calendar(3, "{date} release Al")) }
+  with_demo(() => {
+    set_moves([als_signing, "{date},Al,release,"])
+    balances = run_command("balances league moves --before 2027-01-01")
+    roster = run_command("roster league moves --on 2026-07-01")
+    player = run_command("player league moves Al --on 2026-07-01")
+    expect balances.stdout == table_of("2027-01-01,Al,Owls,top,no,2.000,2.000,3").stdout
+    expect last_line(roster).starts_with("Al Owls top 1.097 ")
+    expect player.stdout.contains("Service 1.097.")
+    for result in [balances, roster, player] {
+      expect (result.exit_code, result.stderr) == expected
+    }
+  })
+}
+
+test "a move past the calendar comes after the other refusals, and no other later move is tried"
+    with scenarios {
+  with_demo(() => {
+    set_moves([
+      als_signing,
+      "2062-05-01,Al,release,",
+      "2025-05-01,Al,promote,",
+      "2026-08-01,Al,promote,",
+    ])
+    expect run_command("roster league moves --on 2026-07-01").stderr
+      == "moves:4: 2025-05-01 promote Al is refused: he is already at the top level\n"
+        + outside_calendar(3, "2062-05-01 release Al")
+  })
+}
