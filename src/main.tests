@@ -919,3 +919,50 @@ test "a move past the calendar comes after the other refusals, and no other late
         + outside_calendar(3, "2062-05-01 release Al")
   })
 }
+
+// Dates on both sides of each end of the demo's calendar, and of a day that's asked for.
+table MoveDay       | date: Str    | is_reached: Bool {
+  long_before       | "1962-05-01" | false
+  just_before       | "2014-10-04" | false
+  first_in_reach    | "2014-10-05" | true
+  eve_of_an_opening | "2026-03-25" | true
+  opening           | "2026-03-26" | true
+  after_an_opening  | "2026-03-27" | true
+  last_in_reach     | "2027-09-27" | true
+  just_after        | "2027-09-28" | false
+  long_after        | "2062-05-01" | false
+  last_there_is     | "9999-12-31" | false
+}
+
+// Nobody named Bo ever signs, so each of his moves is refused if it's tried.
+test "every command answers, and reports each move that the calendar doesn't reach" (
+  asked: TableDay,
+  days: [MoveDay; 5],
+  has_balances: Bool,
+) with scenarios {
+  by_date = List
+    .filled_by(days.size, position => (days[position], position + 3))
+    .sorted_by(((day, _)) => day.date)
+
+  with_table(if has_balances { "2014-10-05,Cy,Owls,top,no,1.000,1.000,1" } else { "" }, () => {
+    releases = days.map(day => "{day.date},Bo,release,").join("\n")
+    set_moves(["2014-10-05,Al,sign_major,Owls", releases])
+    for (command, arguments) in commands_on(asked.date) {
+      var expected = ""
+      for (day, line) in by_date {
+        is_tried = command == "check"
+          or day.date < asked.date
+          or (day.date == asked.date and command != "balances")
+        if not day.is_reached {
+          expected.add(outside_calendar(line, "{day.date} release Bo"))
+        } else if is_tried {
+          expected.add("moves:{line}: {day.date} release Bo is refused: he isn't under contract\n")
+        }
+      }
+
+      CommandResult { exit_code, stdout, stderr } = run_from_balances(command, arguments)
+      expect stderr == expected and not stdout.is_empty()
+      expect exit_code == if expected.is_empty() { 0 } else { 1 }
+    }
+  })
+}
