@@ -22,10 +22,12 @@ None.
 12. A balance counts toward every limit and right: he never has less service than it gave him, or uses
     more option years than it left him.
 13. No report is given, and no move is accepted, for anyone on a date before the balances.
+14. No command answers without reporting every move that's dated beyond the calendar's reach.
 
 ## Other rules
 - A move takes effect at the start of its day, and the day counts by where its last move left him.
 - A refused move is reported and left out, and the replay goes on without it.
+- A move that's dated before the calendar's reach is refused in its turn by date, so ahead of the others.
 - Names are compared exactly, once spaces around a cell are trimmed. Two players with one name need
   different ids. Other columns of the moves file are ignored, but no two may have the same name.
 - Only days in season count. A demotion between seasons needs an option for the coming season.

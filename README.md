@@ -29,6 +29,11 @@ its first day. A veteran's `trade to` lines come in order of club name.
 A refused move is printed on standard error and left out. The exit code is 1 if there were any, 2 for
 bad input, and 3 if the output couldn't be written.
 
+`roster`, `player` and `balances` try only the moves up to their day. But whatever day is asked for, they
+report each move that the calendar doesn't reach, as `check` does, since its year may be mistyped. Those
+past its end come after the other refusals. The answer is still printed, and the exit code is 1. A wrong
+date within the calendar isn't caught.
+
 ## The league
 [demo/league.json](demo/league.json) has the thresholds of Major League Baseball.
 
@@ -163,7 +168,8 @@ fn can_demote(league_json: Str, signed: Date, today: Date) -> Bool {
 }
 ```
 
-`replay` records a whole list of moves, which `read_moves` can read from CSV.
+`replay` records a whole list of moves, which `read_moves` can read from CSV. Unlike the command, it and
+`carry_forward` say nothing of a move after their cut-off, even one that the calendar doesn't reach.
 
 This is the year's round:
 

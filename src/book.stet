@@ -271,6 +271,38 @@ fn replay_order(moves: [Move], through: Date?) -> List<Size> {
   positions
 }
 
+// Returns the positions of the moves that the calendar doesn't reach, and that a replay with this
+// cut-off would leave out unreported. They're in the order that a whole replay would refuse them.
+pub fn unreached_after(league: League, moves: [Move], through: Date?) -> List<Size> {
+  // It has each such move once, and no other.
+  claim every position in result { position < moves.size }
+  claim every position, move in moves {
+    result.has(position) == (move.date > (through else move.date) and not league.covers(move.date))
+  }
+
+  claim every later in 0..result.size {
+    every earlier in 0..later { comes_before(moves, result[earlier], result[later]) }
+  }
+
+  last = through else return []
+  var positions = List<Size>()
+  for position, move in moves {
+    invariant every found in positions { found < position }
+    invariant every later in 0..positions.size {
+      every earlier in 0..later { positions[earlier] < positions[later] }
+    }
+
+    invariant every done in 0..position {
+      positions.has(done) == (moves[done].date > last and not league.covers(moves[done].date))
+    }
+
+    if move.date > last and not league.covers(move.date) { positions.push(position) }
+  }
+
+  positions.sort_by_int(position => moves[position].date.day_number())
+  positions
+}
+
 spec fn comes_before(moves: [Move], one: Int, other: Int) -> Bool {
   moves[one].date < moves[other].date or (moves[one].date == moves[other].date and one < other)
 }

@@ -5,7 +5,7 @@ import json
 import printf
 import time { Date }
 import ./balances_csv { read_balances, write_balances }
-import ./book { Book, replay_from }
+import ./book { Book, replay_from, unreached_after }
 import ./carry { carry_forward }
 import ./league { League }
 import ./moves { Name, Refusal }
@@ -113,7 +113,19 @@ fn replay_files(
     print_refusal(moves_file, sheet, position, reason)
   })
 
+  refused_count += print_unreached(moves_file, sheet, book.league, through)
   Replayed { book, move_count: sheet.moves.size, refused_count }
+}
+
+// Reports the moves after the cut-off that the calendar doesn't reach, and returns how many there
+// are. One whose year is mistyped may belong before the cut-off.
+fn print_unreached(moves_file: cli.File, sheet: Sheet, league: League, through: Date?) -> Size {
+  positions = unreached_after(league, sheet.moves, through)
+  for position in positions {
+    print_refusal(moves_file, sheet, position, :outside_calendar)
+  }
+
+  positions.size
 }
 
 fn print_refusal(moves_file: cli.File, sheet: Sheet, position: Size, reason: Refusal) {
@@ -140,6 +152,7 @@ fn print_balances(
   (start, sheet) = read_files(league_file, moves_file, balances_file)
   check_reach(start, date)
 
+  league = start.league
   var refused_count = 0
   carried = carry_forward(start, sheet.moves, date, (position, reason) => {
     refused_count += 1
@@ -148,6 +161,7 @@ fn print_balances(
     fail BadInput { message: "--before {date}: {fault}" }
   }
 
+  refused_count += print_unreached(moves_file, sheet, league, date)
   for name in carried.dropped_paperwork {
     complain("{program}: warning: the paperwork of {name} is still good on {date}, and is dropped")
   }
@@ -158,6 +172,9 @@ fn print_balances(
 
 // Returns the number of moves that were refused.
 fn run(options: Options) -> Size {
+  // No command answers before it has looked for moves that the calendar doesn't reach.
+  claim before io.write_stdout(_) { print_unreached returned _ }
+
   Options { balances, command } = options
   match command {
     :check(league, moves) => {
