@@ -283,7 +283,8 @@ fn Model.objection(self, kind: Kind, club: Str) -> Refusal? {
     :promote if @level is :top => :already_up
     :demote if @level is :optioned => :already_down
     :demote | :outright if @level is :minors => :already_down
-    :demote | :outright | :injure if @is_hurt => :injured
+    :demote | :outright if @is_hurt and @level is :top | :optioned => :injured
+    :injure if @is_hurt => :injured
     :demote => @demotion_objection(is_outright: not @is_free_to_send_down())
     :outright => @demotion_objection(is_outright: true)
     :trade | :consent_trade if club == @club => :same_club

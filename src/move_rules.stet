@@ -75,7 +75,9 @@ spec fn may_go_down(player: Player, is_outright: Bool) -> Bool {
   has_waivers = is_recent(player.cleared_waivers_on, player.today, player.league.waiver_days)
   has_consent = is_recent(player.consented_to_demotion_on, player.today, player.league.consent_days)
   may_refuse = holds(player, :refuse_demotion) or (is_outright and holds(player, :refuse_outright))
-  not player.is_injured and (has_waivers or not is_outright) and (has_consent or not may_refuse)
+  (player.level is :recalled or not player.is_injured)
+    and (has_waivers or not is_outright)
+    and (has_consent or not may_refuse)
 }
 
 spec fn may_be_traded(player: Player, club: Name?) -> Bool {

@@ -324,6 +324,18 @@ pub fn Player.refusal(self, kind: Kind, club: Name? = none) -> Refusal? {
   }
 }
 
+// Compares a demotion or an outright of two players who differ only in that one is hurt.
+pub proof fn an_injury_gains_nobody_anything(hurt: Player, healthy: Player, kind: Kind) {
+  require kind is :demote | :outright
+  require not healthy.is_injured, identical(hurt, Player { ..healthy, is_injured: true })
+
+  // His club can't send him down unless it could if he were healthy.
+  claim if hurt.refusal(kind) is none { healthy.refusal(kind) is none }
+
+  // It doesn't bring up a player who is only waiting for opening day.
+  claim if hurt.level is :recalled { hurt.refusal(kind) == healthy.refusal(kind) }
+}
+
 // Makes a move today. `club` is the one that he would join, for a move that names one.
 pub fn Player.make(edit self, kind: Kind, club: Name? = none) fails Refusal {
   require kind.names_club == (club is not none)
