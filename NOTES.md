@@ -23,6 +23,7 @@ None.
     more option years than it left him.
 13. No report is given, and no move is accepted, for anyone on a date before the balances.
 14. No command answers without reporting every move that's dated beyond the calendar's reach.
+15. An injury never lets a club send down a player whom it couldn't send down if he were healthy.
 
 ## Other rules
 - A move takes effect at the start of its day, and the day counts by where its last move left him.
@@ -37,10 +38,10 @@ None.
   again. Otherwise a club could keep down a player who is out of options, with no demotion to refuse.
 - A player whose option has ended with its season is shown as `recalled`. A `promote` for him is
   accepted up to opening day, but isn't needed.
-- A player on the injured list can't be sent down, but can be promoted or traded, and stays on it
-  until he's activated or leaves his club. Days that he's hurt while on option are option days.
-- An injury in the minors carries into the next season. A player who is hurt on option earns service
-  from opening day, and can't be demoted again until he's activated.
+- A player on the injured list can be promoted or traded, and stays on it until he's activated or
+  leaves his club. Days that he's hurt while on option are option days.
+- An injury in the minors carries into the next season. So a player who is hurt on option earns service
+  from opening day, like a healthy one, unless he's sent down again by then.
 - A release followed by `sign_minor` isn't a demotion, even with the same club on the same day. His
   signing stands for his consent, and no waivers are needed.
 - Waivers and consent to a demotion are spent by any demotion. They and consent to a trade are void

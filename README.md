@@ -94,6 +94,10 @@ the one that he would join.
 | `clear_waivers`, `consent_demotion`, `consent_trade`* | Paperwork that permits a later move |
 | `release`, `elect_free_agency` | He leaves his club |
 
+An injury stops a demotion or an outright, unless he's `recalled`: his option has ended with its season,
+and it's no later than the next opening day. Then he needs the option, waivers or consent that a healthy
+player would, and stays on the injured list.
+
 ## Balances
 Every command takes `--balances FILE`, a table of the players' official counts, so that nobody has to
 type in whole careers. A year's round starts from one winter's table and the year's moves, and ends
@@ -209,6 +213,8 @@ Proved, for any league and any moves:
 - **Waivers and consent.** Nobody is sent down outright without unexpired waivers on file. Nobody who
   may refuse a demotion or a trade undergoes it without unexpired consent on file. A release and a new
   signing need neither, even if they put him in the same club's minors on the same day.
+- **Injuries.** An injury never lets a club send down a player whom it couldn't if he were healthy.
+  While he's `recalled`, it makes no difference to whether a demotion or an outright is refused, or why.
 - **Paperwork.** Waivers or a consent get on file only by their own move, dated that day. A demotion
   spends the waivers and the consent to it. A trade or the end of a contract voids all his paperwork.
 - **Clubs.** His time with a club starts again only when he joins a different one. Where the league

@@ -266,7 +266,8 @@ fn Player.is_in_season(self) -> Bool {
 }
 
 fn Player.demotion_refusal(self, is_outright: Bool) -> Refusal? {
-  if @is_injured { return :injured }
+  // A recalled player isn't up yet, and refusing would give him service from opening day.
+  if @is_injured and @level is not :recalled { return :injured }
 
   may_refuse = @has_right(:refuse_demotion) or (is_outright and @has_right(:refuse_outright))
   missing_permission(

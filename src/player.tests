@@ -118,11 +118,21 @@ test "an outright needs waivers even with options left, and uses none of them" {
   expect player.make(each(Kind.demote, Kind.outright)) fails Refusal.already_down
 }
 
-test "an injured player can't be sent down" {
+test "an injured player can't be sent down from the top level" {
   var player = signed("2010-04-01")
   player.make(:injure)
   player.make(:clear_waivers)
   expect player.make(each(Kind.demote, Kind.outright)) fails Refusal.injured
+}
+
+test "a player who is hurt on option can go down outright only once that option has ended" {
+  var player = signed("2010-04-01")
+  player.make(:demote)
+  player.at("2010-08-01", :injure)
+  player.at("2010-09-30", :clear_waivers)
+  expect player.make(:outright) fails Refusal.injured
+  player.at("2010-10-01", :outright)
+  expect player.level == :minors and player.is_injured
 }
 
 test "consent is needed from the day after he reaches five years, and is good once" {
