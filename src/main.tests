@@ -1025,3 +1025,45 @@ test "a recalled veteran who is hurt still has to consent" with scenarios {
     expect_one_refusal(run_from_balances("check"), "he has to consent first")
   })
 }
+
+test "a row of empty cells isn't a move, but its line is counted" with scenarios {
+  with_demo(() => {
+    set_moves([als_signing, ",,,", "   ", "2025-05-01,Al,promote,"])
+    expect run_command("check league moves") == CommandResult {
+      exit_code: 1,
+      stdout: "2 moves, 1 refused\n",
+      stderr: "moves:5: 2025-05-01 promote Al is refused: he is already at the top level\n",
+    }
+  })
+}
+
+test "a row of empty cells in the balances changes nothing" with scenarios {
+  with_table(",,,,,,,\n{al_row}\n,,,,,,,", () => {
+    expect run_from_balances("balances", "--before 2026-01-01") == table_of(al_row)
+  })
+}
+
+test "a row that has only a note is still bad input" with scenarios {
+  with_demo(() => {
+    write_file("moves", "date,player,move,club,note\n{als_signing},\n,,,,see below\n")
+    expect run_command("check league moves")
+      == bad_input("moves: date: must be a date, such as 2026-01-02, on line 3")
+  })
+}
+
+fn with_no_break_spaces(row: Str) -> Text {
+  row.split(',').map(cell => "\u{a0}{cell}\u{a0}").join(",")
+}
+
+test "no-break spaces around the cells of a move are trimmed" with scenarios {
+  with_demo(() => {
+    set_moves([with_no_break_spaces(als_signing), "2025-05-01,Al,injure,\u{a0}"])
+    expect roster_line("2025-05-02").starts_with("Al Owls top, injured 0.036 ")
+  })
+}
+
+test "no-break spaces around the cells of a balance are trimmed" with scenarios {
+  with_table(with_no_break_spaces("2026-01-01,Al,Owls,top,no,11.000,11.000,0"), () => {
+    expect roster_line("2026-05-02 --balances table").starts_with("Al Owls top 11.037 ")
+  })
+}
