@@ -152,7 +152,7 @@ fn print_balances(
   (start, sheet) = read_files(league_file, moves_file, balances_file)
   check_reach(start, date)
 
-  league = start.league
+  league = copy start.league
   var refused_count = 0
   carried = carry_forward(start, sheet.moves, date, (position, reason) => {
     refused_count += 1
