@@ -31,6 +31,8 @@ None.
 - A move that's dated before the calendar's reach is refused in its turn by date, so ahead of the others.
 - Names are compared exactly, once spaces around a cell are trimmed. Two players with one name need
   different ids. Other columns of the moves file are ignored, but no two may have the same name.
+- What's trimmed from a cell is Unicode's white space, which doesn't include the zero-width space. For a
+  cell in quotes, the spaces have to be inside them.
 - Only days in season count. A demotion between seasons needs an option for the coming season.
 - An option year is used once he has `option_days` on option in a season. Fewer are paid back as
   service if the league has `credits_short_options`.

@@ -98,6 +98,9 @@ An injury stops a demotion or an outright, unless he's `recalled`: his option ha
 and it's no later than the next opening day. Then he needs the option, waivers or consent that a healthy
 player would, and stays on the injured list.
 
+Spaces of any kind around a cell are trimmed, including the no-break one. Below the header, a row whose
+cells are then all empty is skipped, however many it has. It isn't a move, but line numbers count it.
+
 ## Balances
 Every command takes `--balances FILE`, a table of the players' official counts, so that nobody has to
 type in whole careers. A year's round starts from one winter's table and the year's moves, and ends

@@ -2,11 +2,10 @@
 import csv
 import error { Sentence }
 import time { Date }
-import unicode
 import ./balances { Balance }
 import ./league { Service, ServiceYears }
 import ./moves { Name }
-import ./moves_csv { reader_with_columns }
+import ./moves_csv { each_record }
 import ./player { Level }
 
 // `lines[i]` is the line that `balances[i]` starts on.
@@ -31,12 +30,11 @@ Row is csv.Csv
 
 // Reads the rows. It's `Book.from_balances` that checks them against a league and each other.
 pub fn read_balances(text: Str) -> BalanceSheet {
-  var sheet = BalanceSheet {}, reader = reader_with_columns(text, csv.column_names<Row>())
-  while reader.next() {
-    row = reader.decode<Row>(csv.RecordOptions { trim_cells: true })
-    sheet.balances.push(row.balance(reader.line))
-    sheet.lines.push(reader.line)
-  }
+  var sheet = BalanceSheet {}
+  each_record<Row>(text, (row, line) => {
+    sheet.balances.push(row.balance(line))
+    sheet.lines.push(line)
+  })
 
   sheet
 }
@@ -69,8 +67,8 @@ fn Row.of(balance: Balance) -> Row {
 fn Row.balance(self, line: Size) -> Balance {
   Balance {
     date: @date,
-    player: unicode.trim(@player),
-    club: unicode.trim(@club),
+    player: @player,
+    club: @club,
     level: @level,
     is_injured: @injured is :yes,
     service: Cell { text: @service, column: "service", line }.service(),

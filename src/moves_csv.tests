@@ -11,3 +11,9 @@ test "the first line may have spaces around its cells, as the others may" {
   expect read_moves("date, player, move, club\u{a0}\n2024-12-01, Al, sign_major, Owls\n").moves
     == [move("2024-12-01", "Al", :sign_major, "Owls")]
 }
+
+test "a row may be longer than the CSV library's usual limit" {
+  note = "x".repeat(2 << 20)
+  expect read_moves("date,player,move,club,note\n2024-12-01,Al,release,,{note}").moves
+    == [move("2024-12-01", "Al", :release)]
+}
