@@ -66,8 +66,6 @@ None.
 - If he changes clubs in a scaled season, his time with the new one is what his rounded service has
   grown by since. So two stays of the same length can differ by a day.
 - A repeat in `years_without_season` or `clubs` counts once. The names in `clubs` aren't trimmed.
-- Seasons outside the calendar are estimated to repeat those of its nearest twelve months, so a league
-  that plays several a year has to list a whole year's.
 - A balance's `options_left` is plain digits, so `1.0` is bad input.
 - The warning of an `optioned` row comes before any refusal. It's given even for a row that `balances`
   printed, or a player whom the moves then promote. The library gives none.

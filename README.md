@@ -55,10 +55,25 @@ catch the loss of one of a year's several seasons.
 
 The calendar reaches the day after its last listed day. A later report or move is refused, even in
 winter, until the next season is listed. It reaches back to the day after the season before its first
-is estimated to have ended. Estimates repeat the seasons of the calendar's nearest twelve months, and
-have two limits:
+is estimated to have ended.
+
+### Estimates
+An estimated season is a listed one in another year. It opens on the same date, and is as long.
+- **After the calendar,** the last season is repeated every year. So is each other that opens later than
+  the date one year before the last listed day.
+- **Before the calendar,** one season is repeated, a year earlier. It's the latest that ends before the
+  date one year after the first opening, or else the first.
+
+They're guesses, and have these limits. None of them gives a warning.
+- One of a year's several seasons can be dropped, at either end. Say that a year's two halves meet a day
+  later in 2026 than in 2025. If the calendar ends with the first half of 2026, no second half is
+  repeated, and rights are projected years late. If it begins with the second half of 2025, no first half
+  is estimated before it, so a move or a balance from before that half is accepted, and all of its
+  service is missed.
 - If an unlisted earlier season ended later than estimated, its last days are missed.
 - A league that moved its one season may be projected to play two a year.
+
+So begin and end the calendar with a whole year's play: all the seasons from one winter to the next.
 
 ### Short seasons
 The 2020 season ran for 67 days, and the league counted it as 186:

@@ -1067,3 +1067,27 @@ test "no-break spaces around the cells of a balance are trimmed" with scenarios 
     expect roster_line("2026-05-02 --balances table").starts_with("Al Owls top 11.037 ")
   })
 }
+
+// A year in two halves, which meet a day later in 2026 than in 2025.
+const halves: List<Text> = [
+  `{"first": "2025-04-01", "last": "2025-06-20"}`,
+  `{"first": "2025-06-21", "last": "2025-09-28"}`,
+  `{"first": "2026-04-01", "last": "2026-06-21"}`,
+  `{"first": "2026-06-22", "last": "2026-09-28"}`,
+]
+
+test "estimates can drop a season, at either end of a calendar that has part of a year there"
+    with scenarios {
+  with_demo(() => {
+    set_moves([als_signing])
+    set_in_league("seasons", "[{halves.join(",")}]")
+    expect roster_line("2026-05-01").ends_with(" about 2030-09-29")
+    expect roster_line("2025-09-29").starts_with("Al Owls top 1.009 ")
+
+    set_in_league("seasons", "[{halves[..3].join(",")}]")
+    expect roster_line("2026-05-01").ends_with(" about 2036-06-22")
+
+    set_in_league("seasons", "[{halves[1..].join(",")}]")
+    expect roster_line("2025-09-29").starts_with("Al Owls top 0.100 ")
+  })
+}
