@@ -53,3 +53,12 @@ test "$(grep -c 'unsigned  *8\.132  *1 ' roster)" = 25000
 sed 's/-09-30"/&, "counts_as": 190/g' league.json > scaled.json
 "$PROGRAM" roster scaled.json moves.csv --on 2027-01-01 > roster
 test "$(grep -c 'unsigned  *8\.144  *1 ' roster)" = 25000
+
+# A spreadsheet's leftovers in every row change nothing, and a mistyped year is found among them.
+awk -v space="$(printf '\302\240')" '{ gsub(",", space ","); print; print ",," }' moves.csv > sheet.csv
+echo "2062-05-01,P0,release," >> sheet.csv
+code=0
+"$PROGRAM" balances league.json sheet.csv --before 2027-01-01 > carried.csv 2> err || code=$?
+test "$code" = 1
+cmp carried.csv whole.csv
+test "$(cut -d: -f2 err)" = 2100003
