@@ -220,7 +220,9 @@ Proved, for any league and any moves:
   for a short option. An option ends with its season, so he's at the top level from the next opening
   day unless a move changes that.
 - **The calendar.** No report is given, and no move is accepted, later than the day after the last
-  listed season. Every date from the first opening to that day is covered.
+  listed season. Every date from the first opening to that day is covered. The search past a cut-off
+  finds just the moves that the calendar doesn't reach, and no command answers before it has made that
+  search. That it's given the right day, and that its finds are printed, is only tested.
 - **Service.** A listed season earns him his days at the top level, up to a full year and never more.
   A short option's credit is added and the days are scaled just as described above. Scaling never costs
   him a day, and his service never goes down.
@@ -274,5 +276,5 @@ Only tested, by examples and against a day-by-day model of generated leagues wit
 
 Checked as a league or a move is read or built: that the league's numbers, thresholds, calendar,
 `counts_as`, `years_without_season` and `clubs` make sense, and that a move has a club just when it
-needs one. Balances are checked as a book starts from them. Those checks, reading the files, printing
-and the exit codes are only tested. A million moves take about 1.5 s and 200 MB.
+needs one. Balances are checked as a book starts from them. Those checks, reading the files, printing,
+warnings and the exit codes are only tested. A million moves take about 1.5 s and 200 MB.
