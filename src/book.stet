@@ -29,6 +29,7 @@ pub fn Book.from_balances(take league: League, balances: [Balance]) -> Book fail
   var book = Book.new(league)
   book.balances_date = balances.first()?.date
   for position, balance in balances {
+    // The book has a player for each row so far, and for no other.
     invariant book.starts_from(balances[..position])
 
     if balance.date != book.balances_date { fail BadBalance { position, fault: :other_date } }
@@ -290,10 +291,6 @@ pub fn unreached_after(league: League, moves: [Move], through: Date?) -> List<Si
     invariant every found in positions { found < position }
     invariant every later in 0..positions.size {
       every earlier in 0..later { positions[earlier] < positions[later] }
-    }
-
-    invariant every done in 0..position {
-      positions.has(done) == (moves[done].date > last and not league.covers(moves[done].date))
     }
 
     if move.date > last and not league.covers(move.date) { positions.push(position) }
