@@ -4,9 +4,13 @@ import server/scenarios { CommandResult, read_file, run_command, write_file }
 import ./book { replay }
 import ./player { Level }
 
+// Setting the scene. Its files are named league, moves and, if it has balances, table.
+
 const demo_league: [u8] = embed "../demo/league.json"
 const demo_moves: [u8] = embed "../demo/moves.csv"
+const balances_header = "date,player,club,level,injured,service,club_service,options_left\n"
 
+// The demo's league and moves, with no balances.
 fn with_demo(scene: fn()) {
   scenarios.run(main, autostart: false, () => {
     write_file("league", demo_league)
@@ -15,10 +19,16 @@ fn with_demo(scene: fn()) {
   })
 }
 
-fn add_moves(rows: Str) { write_file("moves", concat([demo_moves, rows])) }
+type DemoCalendar = whole_calendar | calendar_from_2026
 
-fn set_moves(rows: [Str]) {
-  write_file("moves", "date,player,move,club\n{rows.join("\n")}\n")
+// The demo's league, with these rows as its balances and no moves.
+fn with_balances(rows: Str, calendar: DemoCalendar, scene: fn()) {
+  with_demo(() => {
+    if calendar is :calendar_from_2026 { keep_seasons_from_2026() }
+    set_moves([])
+    set_balances(rows)
+    scene()
+  })
 }
 
 // Sets one field of the league's file to this JSON.
@@ -28,20 +38,131 @@ fn set_in_league(field: Str, value: Str) {
   write_file("league", league.json())
 }
 
+fn keep_seasons_from_2026() {
+  set_in_league(
+    "seasons",
+    `[{"first": "2026-03-26", "last": "2026-09-27"}, {"first": "2027-03-25", "last": "2027-09-26"}]`,
+  )
+}
+
+fn set_moves(rows: [Str]) {
+  write_file("moves", "date,player,move,club\n{rows.join("\n")}\n")
+}
+
+// Puts these rows after the demo's moves, so the first is on line 20.
+fn add_moves(rows: Str) { write_file("moves", concat([demo_moves, rows])) }
+
+fn set_balances(rows: Str) { write_file("table", table_text(rows)) }
+
+fn table_text(rows: Str) -> Text { "{balances_header}{rows}\n" }
+
+// Sample input.
+
+const al_row = "2026-01-01,Al,Owls,top,no,4.150,2.000,1"
+const als_signing = "2025-01-01,Al,sign_major,Owls"
+const short_season = `{"first": "2020-07-23", "last": "2020-09-27"}`
+
+// Days that the demo's balances could have, at each end of its calendar and around a winter.
+table TableDay    | date: Str    | is_opening: Bool {
+  first_in_reach  | "2014-10-05" | false
+  first_opening   | "2015-04-05" | true
+  after_a_season  | "2025-09-29" | false
+  eve_of_a_season | "2026-03-25" | false
+  opening         | "2026-03-26" | true
+  last_opening    | "2027-03-25" | true
+  last_in_reach   | "2027-09-27" | false
+}
+
+// Running a command.
+
+// Runs it on all of the scene's files. For any other command line, call `run_command`.
+fn run_on_files(command: Str, arguments: Str = "") -> CommandResult {
+  balances = if read_file("table") is none { "" } else { "--balances table" }
+  run_command("{command} league moves {arguments} {balances}")
+}
+
+// Each command, with what it needs to answer for Al on a day that a balance could have.
+fn commands_on(day: Str) -> List<(Text, Text)> {
+  [
+    ("check", ""),
+    ("roster", "--on {day}"),
+    ("roster", "--on {day} --json"),
+    ("player", "Al --on {day}"),
+    ("player", "Al --on {day} --json"),
+    ("balances", "--before {day}"),
+  ]
+}
+
+// Reading its answer.
+
+// What a run printed, which has to have exited with 0 and complained of nothing.
+fn clean_output(result: CommandResult) -> Text {
+  expect (result.exit_code, result.stderr) == (0, "")
+  result.stdout
+}
+
+// The lines, with one space between their words.
+fn squeezed_lines(output: Str) -> List<Text> {
+  output.lines().map(line => line.words().list().join(" "))
+}
+
+// The squeezed line of a roster that has to have just one player.
+fn only_roster_line(output: Str) -> Text {
+  lines = squeezed_lines(output)
+  expect lines.size == 2
+  lines[1]
+}
+
+// That line, from a clean run of `roster`.
+fn roster_line(on: Str) -> Text {
+  only_roster_line(clean_output(run_on_files("roster", "--on {on}")))
+}
+
+// The squeezed lines of a clean run of `player`.
+fn player_lines(name: Str, on: Str) -> List<Text> {
+  squeezed_lines(clean_output(run_on_files("player", "{name} --on {on}")))
+}
+
+// Expecting a complaint.
+
 fn bad_input(message: Str) -> CommandResult {
   CommandResult { exit_code: 2, stderr: "service-time: {message}\n" }
 }
 
+fn expect_every_command_to_stop(day: Str, message: Str) {
+  for (command, arguments) in commands_on(day) {
+    expect run_on_files(command, arguments) == bad_input(message)
+  }
+}
+
+fn expect_bad_league(message: Str) {
+  expect_every_command_to_stop("2020-11-01", "league: {message}")
+}
+
+fn expect_one_refusal(result: CommandResult, ending: Str) {
+  expect (result.exit_code, result.stderr.lines().size) == (1, 1)
+  expect result.stderr.ends_with("{ending}\n")
+}
+
+fn outside_calendar(line: Int, move: Str) -> Text {
+  "moves:{line}: {move} is refused: the league's calendar doesn't reach that date\n"
+}
+
+fn option_warning(name: Str, line: Int) -> Text {
+  "service-time: warning: table: {name} is optioned on line {line}, so he is down for the coming "
+    + "season: write recalled if his option has ended\n"
+}
+
 test "check accepts the demo" with scenarios {
   with_demo(() => {
-    expect run_command("check league moves") == CommandResult { stdout: "18 moves, 0 refused\n" }
+    expect run_on_files("check") == CommandResult { stdout: "18 moves, 0 refused\n" }
   })
 }
 
 test "check lists each refusal by date, with its line" with scenarios {
   with_demo(() => {
     add_moves("2026-05-01,Walt Okafor,demote,\n2026-04-01, Rafa Ibarra ,demote,\n")
-    expect run_command("check league moves") == CommandResult {
+    expect run_on_files("check") == CommandResult {
       exit_code: 1,
       stdout: "20 moves, 2 refused\n",
       stderr: "moves:21: 2026-04-01 demote Rafa Ibarra is refused: he has to clear waivers first\n"
@@ -61,7 +182,7 @@ test "a row that can't be read stops the run" with scenarios {
   bad = each(BadRow.all)
   with_demo(() => {
     add_moves(bad.row)
-    expect run_command("check league moves") == bad_input("moves: {bad.message}, on line 20")
+    expect run_on_files("check") == bad_input("moves: {bad.message}, on line 20")
   })
 }
 
@@ -94,14 +215,14 @@ test "roster has a line for each player, by name" with scenarios {
 
     """
   with_demo(() => {
-    expect run_command("roster league moves --on 2026-07-01") == CommandResult { stdout: expected }
+    expect run_on_files("roster", "--on 2026-07-01") == CommandResult { stdout: expected }
   })
 }
 
 test "roster leaves out later moves, and reports refusals up to its day" with scenarios {
   with_demo(() => {
     add_moves("2019-07-01,Walt Okafor,demote,\n2019-07-02,Nobody,promote,\n")
-    expect run_command("roster league moves --on 2019-07-01") == CommandResult {
+    expect run_on_files("roster", "--on 2019-07-01") == CommandResult {
       exit_code: 1,
       stdout: "Player       Club  Level         Service  Options left  Demotion  Free agency\n"
         + "Walt Okafor  Owls  top, injured    4.095             3  injured   from 2020-09-28\n",
@@ -140,28 +261,25 @@ test "player shows his seasons, rights and moves" with scenarios {
     """
   with_demo(() => {
     add_moves("2026-06-01,Al,sign_major,Owls\n2026-06-11,Al,demote,\n")
-    expect run_command("player league moves Al --on 2026-07-01")
-      == CommandResult { stdout: expected }
+    expect run_on_files("player", "Al --on 2026-07-01") == CommandResult { stdout: expected }
   })
 }
 
 test "the JSON has the same reports" with scenarios {
   with_demo(() => {
     add_moves("2026-06-01,Al,sign_major,Owls\n")
-    all = json.decode<List<Report>>(
-      run_command("roster league moves --on 2026-07-01 --json").stdout
-    )
+    all = json.decode<List<Report>>(run_on_files("roster", "--on 2026-07-01 --json").stdout)
     expect all.map(each => each.service.notation()) == ["0.030", "1.060", "2.097", "11.097"]
-    one = run_command("player league moves Al --on 2026-07-01 --json").stdout
+    one = run_on_files("player", "Al --on 2026-07-01 --json").stdout
     expect json.decode<Report>(one) == all[0]
   })
 }
 
 test "there's no report for an unknown player, or a day past the calendar" with scenarios {
   with_demo(() => {
-    expect run_command("player league moves Al --on 2026-07-01")
+    expect run_on_files("player", "Al --on 2026-07-01")
       == bad_input("nobody named Al has signed by 2026-07-01")
-    expect run_command("roster league moves --on 2028-03-25")
+    expect run_on_files("roster", "--on 2028-03-25")
       == bad_input("the league's calendar doesn't reach 2028-03-25: list the next season")
   })
 }
@@ -178,19 +296,14 @@ test "roster shows a released player, and a demotion that's permitted" with scen
     add_moves(
       "2015-06-01,Al,sign_major,Owls\n2015-06-11,Al,release,\n2015-06-01,Bo,sign_major,Owls\n"
     )
-    expect run_command("roster league moves --on 2015-07-01") == CommandResult { stdout: expected }
+    expect run_on_files("roster", "--on 2015-07-01") == CommandResult { stdout: expected }
   })
 }
 
 test "player names the club that a veteran has agreed to go to" with scenarios {
   with_demo(() => {
-    write_file(
-      "moves",
-      "date,player,move,club\n2015-01-12,Al,sign_major,Owls\n2026-06-29,Al,consent_trade,Herons\n",
-    )
-    lines = run_command("player league moves Al --on 2026-07-01").stdout
-      .lines()
-      .map(line => line.words().list().join(" "))
+    set_moves(["2015-01-12,Al,sign_major,Owls", "2026-06-29,Al,consent_trade,Herons"])
+    lines = player_lines("Al", "2026-07-01")
     expect lines.has("trade no: he has to consent first")
     expect lines.has("trade to Herons permitted")
   })
@@ -204,15 +317,6 @@ test "a command line that makes no sense stops the run" with scenarios {
   })
 }
 
-// Returns the words of the roster's only line, from a run that refused nothing.
-fn roster_line(on: Str) -> Text {
-  CommandResult { exit_code, stdout, stderr } = run_command("roster league moves --on {on}")
-  expect (exit_code, stderr, stdout.lines().size) == (0, "", 2)
-  stdout.lines()[1].words().list().join(" ")
-}
-
-const short_season = `{"first": "2020-07-23", "last": "2020-09-27"}`
-
 test "a report later than the day after the calendar needs the next season" with scenarios {
   with_demo(() => {
     set_in_league("seasons", "[{short_season}]")
@@ -220,8 +324,8 @@ test "a report later than the day after the calendar needs the next season" with
     expect roster_line("2020-09-28").starts_with("Al Owls top 0.067 ")
     for on in ["2020-09-29", "2021-06-01"] {
       expected = bad_input("the league's calendar doesn't reach {on}: list the next season")
-      expect run_command("roster league moves --on {on}") == expected
-      expect run_command("player league moves Al --on {on}") == expected
+      expect run_on_files("roster", "--on {on}") == expected
+      expect run_on_files("player", "Al --on {on}") == expected
     }
 
     next_season = `{"first": "2021-04-01", "last": "2021-10-03"}`
@@ -232,7 +336,7 @@ test "a report later than the day after the calendar needs the next season" with
 
 test "a report before the calendar doesn't ask for the next season" with scenarios {
   with_demo(() => {
-    expect run_command("roster league moves --on 2014-10-04")
+    expect run_on_files("roster", "--on 2014-10-04")
       == bad_input("the league's calendar doesn't reach 2014-10-04")
   })
 }
@@ -241,23 +345,16 @@ test "a move later than the day after the calendar is refused" with scenarios {
   with_demo(() => {
     set_in_league("seasons", "[{short_season}]")
     set_moves(["2020-07-01,Al,sign_major,Owls", "2020-09-28,Al,release,"])
-    expect run_command("check league moves") == CommandResult { stdout: "2 moves, 0 refused\n" }
+    expect run_on_files("check") == CommandResult { stdout: "2 moves, 0 refused\n" }
 
     set_moves(["2020-07-01,Al,sign_major,Owls", "2020-09-29,Al,release,"])
-    expect run_command("check league moves") == CommandResult {
+    expect run_on_files("check") == CommandResult {
       exit_code: 1,
       stdout: "2 moves, 1 refused\n",
       stderr: "moves:3: 2020-09-29 release Al is refused: "
         + "the league's calendar doesn't reach that date\n",
     }
   })
-}
-
-fn expect_bad_league(message: Str) {
-  expected = bad_input("league: {message}")
-  expect run_command("check league moves") == expected
-  expect run_command("roster league moves --on 2020-11-01") == expected
-  expect run_command("player league moves Al --on 2020-11-01") == expected
 }
 
 const lacks_2018 = `"years_without_season": lacks 2018, in which no listed season opens`
@@ -295,7 +392,7 @@ fn check_signing_with(club: Str) -> CommandResult {
     "2025-12-01,Al,sign_major,{club}",
     "2026-07-01,Al,trade,Herons",
   ])
-  run_command("check league moves")
+  run_on_files("check")
 }
 
 test "a misspelled club is refused if the league lists its clubs" with scenarios {
@@ -325,8 +422,7 @@ test "he can't agree to go, or be traded, to a club that isn't listed" with scen
       "2026-06-29,Al,consent_trade,Heron",
       "2026-07-01,Al,trade,Heron",
     ])
-    CommandResult { exit_code, stdout, stderr } =
-      run_command("player league moves Al --on 2026-07-01")
+    CommandResult { exit_code, stdout, stderr } = run_on_files("player", "Al --on 2026-07-01")
     expect exit_code == 1 and stdout.starts_with("Al on 2026-07-01: Owls, top\n")
     expect stderr.lines() == [
       "moves:3: 2026-06-29 consent_trade Al is refused: the league has no such club",
@@ -346,7 +442,7 @@ test "a league's clubs are at least two different names, and none is blank" with
     expect_bad_league(`"clubs[2]": can't be blank`)
 
     set_in_league("clubs", `["Owls", "Owls", "Herons", "Pilots"]`)
-    expect run_command("check league moves") == CommandResult { stdout: "18 moves, 0 refused\n" }
+    expect run_on_files("check") == CommandResult { stdout: "18 moves, 0 refused\n" }
   })
 }
 
@@ -360,7 +456,7 @@ test "years with a club can't be asked for a veto that the league lacks" with sc
       "rights",
       `{"refuse_trade_with_club": {"years": 5}, "refuse_trade": {"years": 0}}`,
     )
-    expect run_command("check league moves") == CommandResult {
+    expect run_on_files("check") == CommandResult {
       exit_code: 1,
       stdout: "2 moves, 1 refused\n",
       stderr: "moves:3: 2026-07-01 trade Al is refused: he has to consent first\n",
@@ -380,46 +476,13 @@ test "player labels two seasons of one year by their first days" with scenarios 
     autumn = `{"first": "2025-09-01", "last": "2025-11-30"}`
     set_in_league("seasons", "[{spring}, {autumn}]")
     set_moves(["2025-02-01,Al,sign_major,Owls"])
-    expect run_command("player league moves Al --on 2025-12-01").stdout.contains(expected)
+    expect run_on_files("player", "Al --on 2025-12-01").stdout.contains(expected)
   })
 }
-
-const balances_header = "date,player,club,level,injured,service,club_service,options_left\n"
-const al_row = "2026-01-01,Al,Owls,top,no,4.150,2.000,1"
-
-fn keep_seasons_from_2026() {
-  set_in_league(
-    "seasons",
-    `[{"first": "2026-03-26", "last": "2026-09-27"}, {"first": "2027-03-25", "last": "2027-09-26"}]`,
-  )
-}
-
-// The demo's league from 2026 on, with these rows as its balances and no moves.
-fn with_balances(rows: Str, scene: fn()) {
-  with_demo(() => {
-    keep_seasons_from_2026()
-    set_moves([])
-    write_file("table", "{balances_header}{rows}\n")
-    scene()
-  })
-}
-
-fn run_from_balances(command: Str, arguments: Str = "") -> CommandResult {
-  run_command("{command} league moves {arguments} --balances table")
-}
-
-// The lines of `player`, with one space between their words.
-fn player_lines(name: Str, on: Str) -> List<Text> {
-  CommandResult { exit_code, stdout, stderr } = run_from_balances("player", "{name} --on {on}")
-  expect (exit_code, stderr) == (0, "")
-  stdout.lines().map(line => line.words().list().join(" "))
-}
-
-fn al_lines(on: Str) -> List<Text> { player_lines("Al", on) }
 
 test "player shows his balance, and only what has happened since" with scenarios {
-  with_balances(al_row, () => {
-    lines = al_lines("2026-04-17")
+  with_balances(al_row, :calendar_from_2026, () => {
+    lines = player_lines("Al", "2026-04-17")
     expect lines[..12] == [
       "Al on 2026-04-17: Owls, top",
       "Service 5.000. Option years: 2 used, 1 left.",
@@ -435,8 +498,8 @@ test "player shows his balance, and only what has happened since" with scenarios
       "refuse_demotion since 2026-04-17 2026-04-16",
     ]
     expect lines.has("demote no: he has to consent first")
-    expect al_lines("2026-04-16").has("demote permitted")
-    expect run_from_balances("player", "Al --on 2026-04-17 --json").stdout.contains(
+    expect player_lines("Al", "2026-04-16").has("demote permitted")
+    expect run_on_files("player", "Al --on 2026-04-17 --json").stdout.contains(
       `"balance":{"date":"2026-01-01","service":{"years":4,"days":150},"option_years_used":2}`
     )
   })
@@ -444,32 +507,31 @@ test "player shows his balance, and only what has happened since" with scenarios
 
 test "a player with no row has no balance in his text or his JSON" with scenarios {
   arguments = "Di --on 2026-04-17 {each("", "--json")}"
-  with_balances(al_row, () => {
+  with_balances(al_row, :calendar_from_2026, () => {
     set_moves(["2026-01-01,Di,sign_major,Owls"])
-    result = run_from_balances("player", arguments)
+    result = run_on_files("player", arguments)
     expect result == run_command("player league moves {arguments}")
     expect result.exit_code == 0 and not result.stdout.lower_ascii().contains("balance")
   })
 }
 
-fn expect_bo_is_traded(is_accepted: Bool, moves: [Str]) {
-  set_moves(moves)
-  CommandResult { exit_code, stderr, .. } = run_from_balances("check")
-  expect (exit_code, stderr.lines().size) == if is_accepted { (0, 0) } else { (1, 1) }
-  expect is_accepted or stderr.ends_with("trade Bo is refused: he has to consent first\n")
-}
-
 test "the time with his club in a balance counts toward his veto" with scenarios {
-  with_balances("2026-01-01,Bo,Owls,top,no,11.000,4.171,0", () => {
-    expect_bo_is_traded(true, ["2026-03-26,Bo,trade,Herons"])
-    expect_bo_is_traded(false, ["2026-03-27,Bo,trade,Herons"])
+  with_balances("2026-01-01,Bo,Owls,top,no,11.000,4.171,0", :calendar_from_2026, () => {
+    set_moves(["2026-03-26,Bo,trade,Herons"])
+    expect clean_output(run_on_files("check")) == "1 move, 0 refused\n"
+
+    set_moves(["2026-03-27,Bo,trade,Herons"])
+    expect_one_refusal(run_on_files("check"), "trade Bo is refused: he has to consent first")
   })
 }
 
 test "an unsigned veteran keeps his veto only with his last club" with scenarios {
-  with_balances("2026-01-01,Bo,Owls,unsigned,no,11.000,5.000,0", () => {
-    expect_bo_is_traded(false, ["2026-01-01,Bo,sign_major,Owls", "2026-07-01,Bo,trade,Herons"])
-    expect_bo_is_traded(true, ["2026-01-01,Bo,sign_major,Pilots", "2026-07-01,Bo,trade,Herons"])
+  with_balances("2026-01-01,Bo,Owls,unsigned,no,11.000,5.000,0", :calendar_from_2026, () => {
+    set_moves(["2026-01-01,Bo,sign_major,Owls", "2026-07-01,Bo,trade,Herons"])
+    expect_one_refusal(run_on_files("check"), "trade Bo is refused: he has to consent first")
+
+    set_moves(["2026-01-01,Bo,sign_major,Pilots", "2026-07-01,Bo,trade,Herons"])
+    expect clean_output(run_on_files("check")) == "2 moves, 0 refused\n"
   })
 }
 
@@ -478,45 +540,41 @@ test "a balance on opening day leaves that day to be counted" with scenarios {
     ("2026-04-14", "Cy Owls top 1.100 1 permitted "),
     ("2026-04-15", "Cy Owls top 1.094 0 needs waivers "),
   )
-  with_balances("2026-03-26,Cy,Owls,optioned,no,0.100,0.100,1", () => {
+  with_balances("2026-03-26,Cy,Owls,optioned,no,0.100,0.100,1", :calendar_from_2026, () => {
     set_moves(["{promoted},Cy,promote,"])
-    expect roster_line("2027-01-01 --balances table").starts_with(expected)
+    expect roster_line("2027-01-01").starts_with(expected)
   })
 }
 
 test "moves and reports from before the balances are refused" with scenarios {
-  with_balances(al_row, () => {
+  with_balances(al_row, :calendar_from_2026, () => {
     set_moves([
       "2025-12-31,Al,release,",
       "2025-12-31,Di,sign_minor,Owls",
       "2026-01-01,Al,trade,Herons",
       "2026-01-01,Di,sign_minor,Owls",
     ])
-    expect run_from_balances("check") == CommandResult {
+    expect run_on_files("check") == CommandResult {
       exit_code: 1,
       stdout: "4 moves, 2 refused\n",
       stderr: "moves:2: 2025-12-31 release Al is refused: the balances are dated later\n"
         + "moves:3: 2025-12-31 sign_minor Di is refused: the balances are dated later\n",
     }
 
-    rows = run_from_balances("roster", "--on 2026-01-01").stdout
-      .lines()[1..]
-      .map(line => line.words().list()[..4].join(" "))
-    expect rows == ["Al Herons top 4.150", "Di Owls minors 0.000"]
+    rows = squeezed_lines(run_on_files("roster", "--on 2026-01-01").stdout)[1..]
+    expect rows.size == 2
+    expect rows[0].starts_with("Al Herons top 4.150 ")
+    expect rows[1].starts_with("Di Owls minors 0.000 ")
 
     too_early = bad_input("the balances are dated later than 2025-12-31")
-    expect run_from_balances("roster", "--on 2025-12-31") == too_early
-    expect run_from_balances("player", "Al --on 2025-12-31") == too_early
+    expect run_on_files("roster", "--on 2025-12-31") == too_early
+    expect run_on_files("player", "Al --on 2025-12-31") == too_early
   })
 }
 
 fn expect_bad_balances(rows: Str, message: Str, line: Int = 2) {
-  write_file("table", "{balances_header}{rows}\n")
-  expected = bad_input("table: {message}, on line {line}")
-  expect run_from_balances("check") == expected
-  expect run_from_balances("roster", "--on 2027-01-01") == expected
-  expect run_from_balances("player", "Al --on 2027-01-01") == expected
-  expect run_from_balances("balances", "--before 2027-01-01") == expected
+  set_balances(rows)
+  expect_every_command_to_stop("2027-01-01", "table: {message}, on line {line}")
 }
 
 test "a bad balance stops every command, which names its line" with scenarios {
@@ -541,11 +599,15 @@ test "a bad balance stops every command, which names its line" with scenarios {
     ),
     ("top,no", "unsigned,yes", "an unsigned player can't be injured"),
   )
-  with_balances("", () => expect_bad_balances(al_row.replace(from, to), message))
+  with_balances(
+    "",
+    :calendar_from_2026,
+    () => expect_bad_balances(al_row.replace(from, to), message),
+  )
 }
 
 test "a repeated player or a second date is blamed on the later line" with scenarios {
-  with_balances("", () => {
+  with_balances("", :calendar_from_2026, () => {
     expect_bad_balances("{al_row}\n{al_row}", "this player already has a row", line: 3)
     bo_row = "2026-01-02,Bo,Owls,top,no,11.000,4.171,0"
     expect_bad_balances("{al_row}\n{bo_row}", "the date must be the same in every row", line: 3)
@@ -566,77 +628,75 @@ const demo_rows = """
   2026-01-01,Walt Okafor,Owls,top,no,11.000,11.000,3
   """
 
-fn table_of(rows: Str) -> CommandResult { CommandResult { stdout: "{balances_header}{rows}\n" } }
-
 test "balances prints a row for everyone who is in the record by then" with scenarios {
   with_demo(() => {
-    expect run_command("balances league moves --before 2026-01-01") == table_of(demo_rows)
-    expect run_command("balances league moves --before 2015-01-12")
+    expect run_on_files("balances", "--before 2026-01-01")
+      == CommandResult { stdout: table_text(demo_rows) }
+    expect run_on_files("balances", "--before 2015-01-12")
       == CommandResult { stdout: balances_header }
   })
 }
 
 test "balances needs a date that a balance could have, and none before those given" with scenarios {
   with_demo(() => {
-    expect run_command("balances league moves --before 2026-07-01")
+    expect run_on_files("balances", "--before 2026-07-01")
       == bad_input("--before 2026-07-01: the date must be between seasons or an opening day")
-    expect run_command("balances league moves --before 2027-09-28")
+    expect run_on_files("balances", "--before 2027-09-28")
       == bad_input("the league's calendar doesn't reach 2027-09-28: list the next season")
 
-    write_file("table", table_of(demo_rows).stdout)
-    expect run_from_balances("balances", "--before 2025-12-31")
+    set_balances(demo_rows)
+    expect run_on_files("balances", "--before 2025-12-31")
       == bad_input("the balances are dated later than 2025-12-31")
   })
 }
 
 test "the demo's balances and its moves of 2026 stand in for its whole record" with scenarios {
   with_demo(() => {
-    roster = run_command("roster league moves --on 2026-07-01").stdout
-    next_table = run_command("balances league moves --before 2027-01-01").stdout
+    roster = run_on_files("roster", "--on 2026-07-01").stdout
+    next_table = run_on_files("balances", "--before 2027-01-01").stdout
     expect next_table.lines()[1] == "2027-01-01,Jun Sato,Owls,recalled,no,1.060,1.060,2"
 
     keep_seasons_from_2026()
-    write_file("table", table_of(demo_rows).stdout)
+    set_balances(demo_rows)
     set_moves(["2026-06-29,Walt Okafor,consent_trade,Herons", "2026-06-01,Jun Sato,demote,"])
-    expect run_from_balances("roster", "--on 2026-07-01")
+    expect run_on_files("roster", "--on 2026-07-01")
       == CommandResult { stdout: roster.replace("since 2020-09-28", "held") }
-    expect run_from_balances("balances", "--before 2027-01-01")
-      == CommandResult { stdout: next_table }
+    expect run_on_files("balances", "--before 2027-01-01") == CommandResult { stdout: next_table }
   })
 }
 
 test "balances warns of paperwork that's still good, and leaves out its day's moves"
     with scenarios {
-  with_balances(al_row, () => {
+  with_balances(al_row, :calendar_from_2026, () => {
     set_moves(["2026-12-01,Al,clear_waivers,", "2026-12-08,Al,release,"])
-    expect run_from_balances("balances", "--before 2026-12-07") == CommandResult {
-      ..table_of("2026-12-07,Al,Owls,top,no,5.150,3.000,1"),
+    expect run_on_files("balances", "--before 2026-12-07") == CommandResult {
+      stdout: table_text("2026-12-07,Al,Owls,top,no,5.150,3.000,1"),
       stderr: "service-time: warning: the paperwork of Al is still good on 2026-12-07, "
         + "and is dropped\n",
     }
 
-    expect run_from_balances("balances", "--before 2026-12-08")
-      == table_of("2026-12-08,Al,Owls,top,no,5.150,3.000,1")
-    expect run_from_balances("balances", "--before 2026-12-09")
-      == table_of("2026-12-09,Al,Owls,unsigned,no,5.150,3.000,1")
+    expect run_on_files("balances", "--before 2026-12-08")
+      == CommandResult { stdout: table_text("2026-12-08,Al,Owls,top,no,5.150,3.000,1") }
+    expect run_on_files("balances", "--before 2026-12-09")
+      == CommandResult { stdout: table_text("2026-12-09,Al,Owls,unsigned,no,5.150,3.000,1") }
   })
 }
 
 test "balances reports the moves before its date that are refused" with scenarios {
-  with_balances(al_row, () => {
+  with_balances(al_row, :calendar_from_2026, () => {
     set_moves(["2026-01-31,Al,promote,", "2026-02-01,Al,activate,"])
-    expect run_from_balances("balances", "--before 2026-02-01") == CommandResult {
-      ..table_of("2026-02-01,Al,Owls,top,no,4.150,2.000,1"),
+    expect run_on_files("balances", "--before 2026-02-01") == CommandResult {
       exit_code: 1,
+      stdout: table_text("2026-02-01,Al,Owls,top,no,4.150,2.000,1"),
       stderr: "moves:2: 2026-01-31 promote Al is refused: he is already at the top level\n",
     }
   })
 }
 
 test "a name with quotes and a comma reads back from the printed table" with scenarios {
-  with_balances(al_row.replace("Al", `"Al ""Ace"" Smith, Jr."`), () => {
-    write_file("table", run_from_balances("balances", "--before 2026-12-09").stdout)
-    roster = run_from_balances("roster", "--on 2026-12-09 --json").stdout
+  with_balances(al_row.replace("Al", `"Al ""Ace"" Smith, Jr."`), :calendar_from_2026, () => {
+    write_file("table", run_on_files("balances", "--before 2026-12-09").stdout)
+    roster = run_on_files("roster", "--on 2026-12-09 --json").stdout
     expect json.decode<List<Report>>(roster).map(each => each.player) == [`Al "Ace" Smith, Jr.`]
   })
 }
@@ -651,21 +711,18 @@ fn scaled_season(counts_as: Str) -> Text {
 
 // The demo's league with just two seasons, of which the 67 days of 2020 count as 186.
 fn with_scaled_2020(scene: fn()) {
-  with_balances("", () => {
+  with_demo(() => {
     set_2020_and_2021(scaled_season("186"))
     scene()
   })
 }
 
-fn service_on(name: Str, on: Str) -> Text {
-  json.decode<Report>(player_json(name, on)).service.notation()
+fn player_json(name: Str, on: Str) -> Text {
+  clean_output(run_on_files("player", "{name} --on {on} --json"))
 }
 
-fn player_json(name: Str, on: Str) -> Text {
-  CommandResult { exit_code, stdout, stderr } =
-    run_from_balances("player", "{name} --on {on} --json")
-  expect (exit_code, stderr) == (0, "")
-  stdout
+fn service_on(name: Str, on: Str) -> Text {
+  json.decode<Report>(player_json(name, on)).service.notation()
 }
 
 fn call_up_al() {
@@ -678,7 +735,7 @@ test "scaled service grows day by day, and a season line has both real and scale
     call_up_al()
     expect ["2020-08-30", "2020-09-01", "2020-09-28", "2021-04-11"].map(on => service_on("Al", on))
       == ["0.003", "0.008", "0.083", "0.093"]
-    expect al_lines("2021-04-11")[4..6] == ["2020 30 0 83 -", "2021 10 0 10 -"]
+    expect player_lines("Al", "2021-04-11")[4..6] == ["2020 30 0 83 -", "2021 10 0 10 -"]
 
     text = player_json("Al", "2021-04-11")
     expect text.contains(`"season":{"first":"2020-07-23","last":"2020-09-27","counts_as":186}`)
@@ -694,8 +751,8 @@ test "time with a club is what the season's rounded total has grown by" with sce
       "2020-09-26,Bo,sign_major,Pilots",
     ])
     expect service_on("Bo", "2020-08-03") == "0.006"
-    expect run_command("balances league moves --before 2021-01-01")
-      == table_of("2021-01-01,Bo,Pilots,top,no,0.011,0.005,3")
+    expect run_on_files("balances", "--before 2021-01-01")
+      == CommandResult { stdout: table_text("2021-01-01,Bo,Pilots,top,no,0.011,0.005,3") }
   })
 }
 
@@ -714,7 +771,7 @@ test "an option is short or not by real days, and its credit is scaled" with sce
 
 test "a threshold is reached on the day that his scaled service passes it" with scenarios {
   with_scaled_2020(() => {
-    write_file("table", table_of("2020-01-01,Di,Owls,minors,no,4.151,2.000,1").stdout)
+    set_balances("2020-01-01,Di,Owls,minors,no,4.151,2.000,1")
     set_moves(["2020-09-01,Di,promote,"])
     expect player_lines("Di", "2020-09-01").has("refuse_demotion from 2020-09-09 2020-09-08")
 
@@ -730,7 +787,7 @@ test "a threshold is reached on the day that his scaled service passes it" with 
 
 test "waivers and consent last for real days in a scaled season" with scenarios {
   with_scaled_2020(() => {
-    write_file("table", table_of("2020-01-01,Di,Owls,top,no,5.000,2.000,0").stdout)
+    set_balances("2020-01-01,Di,Owls,top,no,5.000,2.000,0")
     set_moves(["2020-09-01,Di,clear_waivers,", "2020-09-01,Di,consent_demotion,"])
     expect player_lines("Di", "2020-09-07").has("demote permitted")
     expect player_lines("Di", "2020-09-08")
@@ -740,7 +797,7 @@ test "waivers and consent last for real days in a scaled season" with scenarios 
 
 test "a half day goes up, and a projection repeats a scaled season" with scenarios {
   (on, service) = each(("2020-07-24", "0.003"), ("2020-07-25", "0.005"))
-  with_balances("", () => {
+  with_demo(() => {
     set_in_league("seasons", `[{"first": "2020-07-23", "last": "2020-09-20", "counts_as": 150}]`)
     set_moves(["2020-07-23,Ed,sign_major,Owls"])
     expect service_on("Ed", on) == service
@@ -760,14 +817,12 @@ test "a counts_as that's out of range, or isn't whole, stops every command" with
     set_2020_and_2021(scaled_season(counts_as))
     call_up_al()
     expect_bad_league(message)
-    expect run_command("balances league moves --before 2021-01-01")
-      == bad_input("league: {message}")
   })
 }
 
 test "a season that counts as its own length isn't scaled" with scenarios {
   season = each(scaled_season("67"), "{short_season}")
-  with_balances("", () => {
+  with_demo(() => {
     set_2020_and_2021(season)
     call_up_al()
     expect service_on("Al", "2020-09-28") == "0.030"
@@ -776,7 +831,7 @@ test "a season that counts as its own length isn't scaled" with scenarios {
 
 test "a veteran's trade lines come in order of club name" with scenarios {
   with_scaled_2020(() => {
-    write_file("table", table_of("2021-01-01,Flo,Owls,top,no,11.000,11.000,0").stdout)
+    set_balances("2021-01-01,Flo,Owls,top,no,11.000,11.000,0")
     set_moves(["2021-05-01,Flo,consent_trade,Pilots", "2021-05-01,Flo,consent_trade,Herons"])
     lines = player_lines("Flo", "2021-05-01")
     expect lines.last_items(2) == ["trade to Herons permitted", "trade to Pilots permitted"]
@@ -786,38 +841,14 @@ test "a veteran's trade lines come in order of club name" with scenarios {
   })
 }
 
-// The demo's whole league, with these rows as its balances and no moves.
-fn with_table(rows: Str, scene: fn()) {
-  with_demo(() => {
-    set_moves([])
-    write_file("table", table_of(rows).stdout)
-    scene()
-  })
-}
-
-// The last line that a run printed, with one space between its words.
-fn last_line(result: CommandResult) -> Text {
-  (result.stdout.lines().last() else "").words().list().join(" ")
-}
-
-fn option_warning(name: Str, line: Int) -> Text {
-  "service-time: warning: table: {name} is optioned on line {line}, so he is down for the coming "
-    + "season: write recalled if his option has ended\n"
-}
-
 test "optioned in a winter table costs him the coming season, and every command warns of it"
     with scenarios {
-  with_table("2025-09-29,Al,Owls,optioned,no,5.100,5.100,1", () => {
-    roster = run_from_balances("roster", "--on 2026-09-28")
-    expect last_line(roster).starts_with("Al Owls recalled 5.100 0 ")
-    results = [
-      roster,
-      run_from_balances("check"),
-      run_from_balances("player", "Al --on 2026-09-28"),
-      run_from_balances("balances", "--before 2026-09-28"),
-    ]
+  with_balances("2025-09-29,Al,Owls,optioned,no,5.100,5.100,1", :whole_calendar, () => {
+    roster = run_on_files("roster", "--on 2026-09-28")
+    expect only_roster_line(roster.stdout).starts_with("Al Owls recalled 5.100 0 ")
 
-    for result in results {
+    for (command, arguments) in commands_on("2026-09-28") {
+      result = run_on_files(command, arguments)
       expect (result.exit_code, result.stderr) == (0, option_warning("Al", 2))
     }
   })
@@ -828,32 +859,9 @@ test "there's no warning for recalled, or for optioned on an opening day" with s
     ("2025-09-29,Al,Owls,recalled,no,5.100,5.100,1", "Al Owls top 6.100 1 "),
     ("2026-03-26,Al,Owls,optioned,no,5.100,5.100,1", "Al Owls recalled 5.100 0 "),
   )
-  with_table(row, () => {
-    expect roster_line("2026-09-28 --balances table").starts_with(expected)
+  with_balances(row, :whole_calendar, () => {
+    expect roster_line("2026-09-28").starts_with(expected)
   })
-}
-
-// Each command, with what it needs to answer for Al on a day that a balance could have.
-fn commands_on(day: Str) -> List<(Text, Text)> {
-  [
-    ("check", ""),
-    ("roster", "--on {day}"),
-    ("roster", "--on {day} --json"),
-    ("player", "Al --on {day}"),
-    ("player", "Al --on {day} --json"),
-    ("balances", "--before {day}"),
-  ]
-}
-
-// Days that the demo's balances could have, at each end of its calendar and around a winter.
-table TableDay    | date: Str    | is_opening: Bool {
-  first_in_reach  | "2014-10-05" | false
-  first_opening   | "2015-04-05" | true
-  after_a_season  | "2025-09-29" | false
-  eve_of_a_season | "2026-03-25" | false
-  opening         | "2026-03-26" | true
-  last_opening    | "2027-03-25" | true
-  last_in_reach   | "2027-09-27" | false
 }
 
 data DrawnRow { level: Level, is_injured: Bool, follows_blank_line: Bool }
@@ -873,18 +881,12 @@ test "every command warns once of each row that may not mean to send him down, a
     }
   }
 
-  with_table(rows.join("\n"), () => {
+  with_balances(rows.join("\n"), :whole_calendar, () => {
     for (command, arguments) in commands_on("2027-09-27") {
-      CommandResult { exit_code, stdout, stderr } = run_from_balances(command, arguments)
+      CommandResult { exit_code, stdout, stderr } = run_on_files(command, arguments)
       expect (exit_code, stderr) == (0, warnings) and not stdout.is_empty()
     }
   })
-}
-
-const als_signing = "2025-01-01,Al,sign_major,Owls"
-
-fn outside_calendar(line: Int, move: Str) -> Text {
-  "moves:{line}: {move} is refused: the league's calendar doesn't reach that date\n"
 }
 
 test "a move that's dated past the calendar is reported, though an earlier day is asked for"
@@ -893,11 +895,11 @@ test "a move that's dated past the calendar is reported, though an earlier day i
   expected = if is_reached { (0, "") } else { (1, outside_calendar(3, "{date} release Al")) }
   with_demo(() => {
     set_moves([als_signing, "{date},Al,release,"])
-    balances = run_command("balances league moves --before 2027-01-01")
-    roster = run_command("roster league moves --on 2026-07-01")
-    player = run_command("player league moves Al --on 2026-07-01")
-    expect balances.stdout == table_of("2027-01-01,Al,Owls,top,no,2.000,2.000,3").stdout
-    expect last_line(roster).starts_with("Al Owls top 1.097 ")
+    balances = run_on_files("balances", "--before 2027-01-01")
+    roster = run_on_files("roster", "--on 2026-07-01")
+    player = run_on_files("player", "Al --on 2026-07-01")
+    expect balances.stdout == table_text("2027-01-01,Al,Owls,top,no,2.000,2.000,3")
+    expect only_roster_line(roster.stdout).starts_with("Al Owls top 1.097 ")
     expect player.stdout.contains("Service 1.097.")
     for result in [balances, roster, player] {
       expect (result.exit_code, result.stderr) == expected
@@ -914,7 +916,7 @@ test "a move past the calendar comes after the other refusals, and no other late
       "2025-05-01,Al,promote,",
       "2026-08-01,Al,promote,",
     ])
-    expect run_command("roster league moves --on 2026-07-01").stderr
+    expect run_on_files("roster", "--on 2026-07-01").stderr
       == "moves:4: 2025-05-01 promote Al is refused: he is already at the top level\n"
         + outside_calendar(3, "2062-05-01 release Al")
   })
@@ -944,27 +946,33 @@ test "every command answers, and reports each move that the calendar doesn't rea
     .filled_by(days.size, position => (days[position], position + 3))
     .sorted_by(((day, _)) => day.date)
 
-  with_table(if has_balances { "2014-10-05,Cy,Owls,top,no,1.000,1.000,1" } else { "" }, () => {
-    releases = days.map(day => "{day.date},Bo,release,").join("\n")
-    set_moves(["2014-10-05,Al,sign_major,Owls", releases])
-    for (command, arguments) in commands_on(asked.date) {
-      var expected = ""
-      for (day, line) in by_date {
-        is_tried = command == "check"
-          or day.date < asked.date
-          or (day.date == asked.date and command != "balances")
-        if not day.is_reached {
-          expected.add(outside_calendar(line, "{day.date} release Bo"))
-        } else if is_tried {
-          expected.add("moves:{line}: {day.date} release Bo is refused: he isn't under contract\n")
+  with_balances(
+    if has_balances { "2014-10-05,Cy,Owls,top,no,1.000,1.000,1" } else { "" },
+    :whole_calendar,
+    () => {
+      releases = days.map(day => "{day.date},Bo,release,").join("\n")
+      set_moves(["2014-10-05,Al,sign_major,Owls", releases])
+      for (command, arguments) in commands_on(asked.date) {
+        var expected = ""
+        for (day, line) in by_date {
+          is_tried = command == "check"
+            or day.date < asked.date
+            or (day.date == asked.date and command != "balances")
+          if not day.is_reached {
+            expected.add(outside_calendar(line, "{day.date} release Bo"))
+          } else if is_tried {
+            expected.add(
+              "moves:{line}: {day.date} release Bo is refused: he isn't under contract\n"
+            )
+          }
         }
-      }
 
-      CommandResult { exit_code, stdout, stderr } = run_from_balances(command, arguments)
-      expect stderr == expected and not stdout.is_empty()
-      expect exit_code == if expected.is_empty() { 0 } else { 1 }
-    }
-  })
+        CommandResult { exit_code, stdout, stderr } = run_on_files(command, arguments)
+        expect stderr == expected and not stdout.is_empty()
+        expect exit_code == if expected.is_empty() { 0 } else { 1 }
+      }
+    },
+  )
 }
 
 // Al spends 2025 on option, and is hurt in August.
@@ -984,15 +992,10 @@ test "once he's at the top level, his injury stops a demotion" with scenarios {
   moves = each("2026-03-27,Al,demote,", "2026-03-01,Al,promote,\n2026-03-20,Al,demote,")
   with_demo(() => {
     hurt_on_option([moves])
-    roster = run_command("roster league moves --on 2026-09-28")
-    expect last_line(roster).starts_with("Al Owls top, injured 1.000 2 ")
+    roster = run_on_files("roster", "--on 2026-09-28")
+    expect only_roster_line(roster.stdout).starts_with("Al Owls top, injured 1.000 2 ")
     expect_one_refusal(roster, "demote Al is refused: he is on the injured list")
   })
-}
-
-fn expect_one_refusal(result: CommandResult, ending: Str) {
-  expect (result.exit_code, result.stderr.lines().size) == (1, 1)
-  expect result.stderr.ends_with("{ending}\n")
 }
 
 const hurt_bo_row = "2026-01-01,Bo,Owls,recalled,yes,1.000,1.000,0"
@@ -1000,36 +1003,36 @@ const bos_waivers = "2026-03-18,Bo,clear_waivers,"
 const bos_demotion = "2026-03-20,Bo,demote,"
 
 test "a recalled player who is hurt and out of options goes down through waivers" with scenarios {
-  with_table(hurt_bo_row, () => {
-    expect roster_line("2026-03-20 --balances table").contains(" needs waivers ")
+  with_balances(hurt_bo_row, :whole_calendar, () => {
+    expect roster_line("2026-03-20").contains(" needs waivers ")
 
     set_moves([bos_demotion])
-    expect_one_refusal(run_from_balances("check"), "he has to clear waivers first")
+    expect_one_refusal(run_on_files("check"), "he has to clear waivers first")
 
     set_moves([bos_waivers, bos_demotion])
-    expect roster_line("2026-09-28 --balances table").starts_with("Bo Owls minors, injured 1.000 ")
+    expect roster_line("2026-09-28").starts_with("Bo Owls minors, injured 1.000 ")
   })
 }
 
 test "a hurt player's balance at the top level keeps him up, waivers or not" with scenarios {
   waivers = each("", bos_waivers)
-  with_table(hurt_bo_row.replace("recalled", "top"), () => {
+  with_balances(hurt_bo_row.replace("recalled", "top"), :whole_calendar, () => {
     set_moves([waivers, bos_demotion])
-    expect_one_refusal(run_from_balances("check"), "he is on the injured list")
+    expect_one_refusal(run_on_files("check"), "he is on the injured list")
   })
 }
 
 test "a recalled veteran who is hurt still has to consent" with scenarios {
-  with_table("2026-01-01,Bo,Owls,recalled,yes,5.000,1.000,1", () => {
+  with_balances("2026-01-01,Bo,Owls,recalled,yes,5.000,1.000,1", :whole_calendar, () => {
     set_moves([bos_demotion])
-    expect_one_refusal(run_from_balances("check"), "he has to consent first")
+    expect_one_refusal(run_on_files("check"), "he has to consent first")
   })
 }
 
 test "a row of empty cells isn't a move, but its line is counted" with scenarios {
   with_demo(() => {
     set_moves([als_signing, ",,,", "   ", "2025-05-01,Al,promote,"])
-    expect run_command("check league moves") == CommandResult {
+    expect run_on_files("check") == CommandResult {
       exit_code: 1,
       stdout: "2 moves, 1 refused\n",
       stderr: "moves:5: 2025-05-01 promote Al is refused: he is already at the top level\n",
@@ -1038,15 +1041,16 @@ test "a row of empty cells isn't a move, but its line is counted" with scenarios
 }
 
 test "a row of empty cells in the balances changes nothing" with scenarios {
-  with_table(",,,,,,,\n{al_row}\n,,,,,,,", () => {
-    expect run_from_balances("balances", "--before 2026-01-01") == table_of(al_row)
+  with_balances(",,,,,,,\n{al_row}\n,,,,,,,", :whole_calendar, () => {
+    expect run_on_files("balances", "--before 2026-01-01")
+      == CommandResult { stdout: table_text(al_row) }
   })
 }
 
 test "a row that has only a note is still bad input" with scenarios {
   with_demo(() => {
     write_file("moves", "date,player,move,club,note\n{als_signing},\n,,,,see below\n")
-    expect run_command("check league moves")
+    expect run_on_files("check")
       == bad_input("moves: date: must be a date, such as 2026-01-02, on line 3")
   })
 }
@@ -1063,9 +1067,13 @@ test "no-break spaces around the cells of a move are trimmed" with scenarios {
 }
 
 test "no-break spaces around the cells of a balance are trimmed" with scenarios {
-  with_table(with_no_break_spaces("2026-01-01,Al,Owls,top,no,11.000,11.000,0"), () => {
-    expect roster_line("2026-05-02 --balances table").starts_with("Al Owls top 11.037 ")
-  })
+  with_balances(
+    with_no_break_spaces("2026-01-01,Al,Owls,top,no,11.000,11.000,0"),
+    :whole_calendar,
+    () => {
+      expect roster_line("2026-05-02").starts_with("Al Owls top 11.037 ")
+    },
+  )
 }
 
 // A year in two halves, which meet a day later in 2026 than in 2025.
