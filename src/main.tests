@@ -6,7 +6,7 @@ import ./player { Level }
 
 // Setting the scene. Its files are named league, moves and, if it has balances, table.
 
-const demo_league: [u8] = embed "../demo/league.json"
+pub const demo_league: [u8] = embed "../demo/league.json"
 const demo_moves: [u8] = embed "../demo/moves.csv"
 const balances_header = "date,player,club,level,injured,service,club_service,options_left\n"
 
@@ -19,10 +19,10 @@ pub fn with_demo(scene: fn()) {
   })
 }
 
-type DemoCalendar = whole_calendar | calendar_from_2026
+pub type DemoCalendar = whole_calendar | calendar_from_2026
 
 // The demo's league, with these rows as its balances and no moves.
-fn with_balances(rows: Str, calendar: DemoCalendar, scene: fn()) {
+pub fn with_balances(rows: Str, calendar: DemoCalendar, scene: fn()) {
   with_demo(() => {
     if calendar is :calendar_from_2026 { keep_seasons_from_2026() }
     set_moves([])
@@ -54,23 +54,23 @@ pub fn add_moves(rows: Str) { write_file("moves", concat([demo_moves, rows])) }
 
 fn set_balances(rows: Str) { write_file("table", table_text(rows)) }
 
-fn table_text(rows: Str) -> Text { "{balances_header}{rows}\n" }
+pub fn table_text(rows: Str) -> Text { "{balances_header}{rows}\n" }
 
 // Sample input.
 
 const al_row = "2026-01-01,Al,Owls,top,no,4.150,2.000,1"
-const als_signing = "2025-01-01,Al,sign_major,Owls"
-const short_season = `{"first": "2020-07-23", "last": "2020-09-27"}`
+pub const als_signing = "2025-01-01,Al,sign_major,Owls"
+pub const short_season = `{"first": "2020-07-23", "last": "2020-09-27"}`
 
 // Days that the demo's balances could have, at each end of its calendar and around a winter.
-table TableDay    | date: Str    | is_opening: Bool {
-  first_in_reach  | "2014-10-05" | false
-  first_opening   | "2015-04-05" | true
-  after_a_season  | "2025-09-29" | false
-  eve_of_a_season | "2026-03-25" | false
-  opening         | "2026-03-26" | true
-  last_opening    | "2027-03-25" | true
-  last_in_reach   | "2027-09-27" | false
+pub table TableDay | date: Str    | is_opening: Bool {
+  first_in_reach   | "2014-10-05" | false
+  first_opening    | "2015-04-05" | true
+  after_a_season   | "2025-09-29" | false
+  eve_of_a_season  | "2026-03-25" | false
+  opening          | "2026-03-26" | true
+  last_opening     | "2027-03-25" | true
+  last_in_reach    | "2027-09-27" | false
 }
 
 // Running a command.
@@ -82,7 +82,7 @@ pub fn run_on_files(command: Str, arguments: Str = "") -> CommandResult {
 }
 
 // Each command, with what it needs to answer for Al on a day that a balance could have.
-fn commands_on(day: Str) -> List<(Text, Text)> {
+pub fn commands_on(day: Str) -> List<(Text, Text)> {
   [
     ("check", ""),
     ("roster", "--on {day}"),
@@ -107,14 +107,14 @@ fn squeezed_lines(output: Str) -> List<Text> {
 }
 
 // The squeezed line of a roster that has to have just one player.
-fn only_roster_line(output: Str) -> Text {
+pub fn only_roster_line(output: Str) -> Text {
   lines = squeezed_lines(output)
   expect lines.size == 2
   lines[1]
 }
 
 // That line, from a clean run of `roster`.
-fn roster_line(on: Str) -> Text {
+pub fn roster_line(on: Str) -> Text {
   only_roster_line(clean_output(run_on_files("roster", "--on {on}")))
 }
 
@@ -135,7 +135,7 @@ fn expect_every_command_to_stop(day: Str, message: Str) {
   }
 }
 
-fn expect_bad_league(message: Str) {
+pub fn expect_bad_league(message: Str) {
   expect_every_command_to_stop("2020-11-01", "league: {message}")
 }
 
@@ -144,7 +144,7 @@ fn expect_one_refusal(result: CommandResult, ending: Str) {
   expect result.stderr.ends_with("{ending}\n")
 }
 
-fn outside_calendar(line: Int, move: Str) -> Text {
+pub fn outside_calendar(line: Int, move: Str) -> Text {
   "moves:{line}: {move} is refused: the league's calendar doesn't reach that date\n"
 }
 
@@ -161,153 +161,6 @@ test "damaged moves are read or refused, and never panic or hang" (position: u16
     sheet = read_moves(damaged.utf8_lossy()) catch _ { return 0 }
     league = League.from_json(demo_league.utf8_lossy())
     replay(league, sheet.moves, none, (_, _) => {}).players.size
-  })
-}
-
-test "a report later than the day after the calendar needs the next season" with scenarios {
-  with_demo(() => {
-    set_in_league("seasons", "[{short_season}]")
-    set_moves(["2020-07-01,Al,sign_major,Owls"])
-    expect roster_line("2020-09-28").starts_with("Al Owls top 0.067 ")
-    for on in ["2020-09-29", "2021-06-01"] {
-      expected = bad_input("the league's calendar doesn't reach {on}: list the next season")
-      expect run_on_files("roster", "--on {on}") == expected
-      expect run_on_files("player", "Al --on {on}") == expected
-    }
-
-    next_season = `{"first": "2021-04-01", "last": "2021-10-03"}`
-    set_in_league("seasons", "[{short_season}, {next_season}]")
-    expect roster_line("2021-06-01").starts_with("Al Owls top 0.128 ")
-  })
-}
-
-test "a report before the calendar doesn't ask for the next season" with scenarios {
-  with_demo(() => {
-    expect run_on_files("roster", "--on 2014-10-04")
-      == bad_input("the league's calendar doesn't reach 2014-10-04")
-  })
-}
-
-test "a move later than the day after the calendar is refused" with scenarios {
-  with_demo(() => {
-    set_in_league("seasons", "[{short_season}]")
-    set_moves(["2020-07-01,Al,sign_major,Owls", "2020-09-28,Al,release,"])
-    expect run_on_files("check") == CommandResult { stdout: "2 moves, 0 refused\n" }
-
-    set_moves(["2020-07-01,Al,sign_major,Owls", "2020-09-29,Al,release,"])
-    expect run_on_files("check") == CommandResult {
-      exit_code: 1,
-      stdout: "2 moves, 1 refused\n",
-      stderr: "moves:3: 2020-09-29 release Al is refused: "
-        + "the league's calendar doesn't reach that date\n",
-    }
-  })
-}
-
-const lacks_2018 = `"years_without_season": lacks 2018, in which no listed season opens`
-
-test "a season may be left out only if the league says that its year had none" with scenarios {
-  with_demo(() => {
-    season = `{"first": "2018-03-29", "last": "2018-10-01"},`
-    write_file("league", demo_league.replace(season, ""))
-    set_moves(["2015-01-12,Al,sign_major,Owls"])
-    expect_bad_league(lacks_2018)
-
-    set_in_league("years_without_season", "[2018]")
-    expect roster_line("2020-11-01") == "Al Owls top 5.000 3 needs consent from 2021-10-04"
-
-    write_file("league", demo_league)
-    set_in_league("years_without_season", "[2018]")
-    expect_bad_league(`"years_without_season": has 2018, which the listed seasons don't skip`)
-  })
-}
-
-test "a year in which a season only ends has no season" with scenarios {
-  with_demo(() => {
-    earlier = `{"first": "2017-10-15", "last": "2018-01-20"}`
-    later = `{"first": "2019-10-15", "last": "2020-01-20"}`
-    set_in_league("seasons", "[{earlier}, {later}]")
-    expect_bad_league(lacks_2018)
-  })
-}
-
-// Al has ten years with Owls, signs with this club, and is then traded without his consent.
-fn check_signing_with(club: Str) -> CommandResult {
-  set_moves([
-    "2015-01-12,Al,sign_major,Owls",
-    "2025-11-01,Al,elect_free_agency,",
-    "2025-12-01,Al,sign_major,{club}",
-    "2026-07-01,Al,trade,Herons",
-  ])
-  run_on_files("check")
-}
-
-test "a misspelled club is refused if the league lists its clubs" with scenarios {
-  with_demo(() => {
-    expect check_signing_with("owls") == CommandResult {
-      exit_code: 1,
-      stdout: "4 moves, 2 refused\n",
-      stderr: "moves:4: 2025-12-01 sign_major Al is refused: the league has no such club\n"
-        + "moves:5: 2026-07-01 trade Al is refused: he isn't under contract\n",
-    }
-
-    expect check_signing_with("Owls") == CommandResult {
-      exit_code: 1,
-      stdout: "4 moves, 1 refused\n",
-      stderr: "moves:5: 2026-07-01 trade Al is refused: he has to consent first\n",
-    }
-
-    write_file("league", demo_league.replace(`"clubs": ["Herons", "Owls", "Pilots"],`, ""))
-    expect check_signing_with("owls") == CommandResult { stdout: "4 moves, 0 refused\n" }
-  })
-}
-
-test "he can't agree to go, or be traded, to a club that isn't listed" with scenarios {
-  with_demo(() => {
-    set_moves([
-      "2015-01-12,Al,sign_major,Owls",
-      "2026-06-29,Al,consent_trade,Heron",
-      "2026-07-01,Al,trade,Heron",
-    ])
-    CommandResult { exit_code, stdout, stderr } = run_on_files("player", "Al --on 2026-07-01")
-    expect exit_code == 1 and stdout.starts_with("Al on 2026-07-01: Owls, top\n")
-    expect stderr.lines() == [
-      "moves:3: 2026-06-29 consent_trade Al is refused: the league has no such club",
-      "moves:4: 2026-07-01 trade Al is refused: the league has no such club",
-    ]
-  })
-}
-
-test "a league's clubs are at least two different names, and none is blank" with scenarios {
-  with_demo(() => {
-    for clubs in [`[]`, `["Owls"]`, `["Owls", "Owls"]`] {
-      set_in_league("clubs", clubs)
-      expect_bad_league(`"clubs": needs at least two different names`)
-    }
-
-    set_in_league("clubs", `["Owls", "Herons", " "]`)
-    expect_bad_league(`"clubs[2]": can't be blank`)
-
-    set_in_league("clubs", `["Owls", "Owls", "Herons", "Pilots"]`)
-    expect run_on_files("check") == CommandResult { stdout: "18 moves, 0 refused\n" }
-  })
-}
-
-test "years with a club can't be asked for a veto that the league lacks" with scenarios {
-  with_demo(() => {
-    set_moves(["2015-01-12,Al,sign_major,Owls", "2026-07-01,Al,trade,Herons"])
-    set_in_league("rights", `{"refuse_trade_with_club": {"years": 5}}`)
-    expect_bad_league(`"rights": refuse_trade_with_club needs refuse_trade, which may be 0 years`)
-
-    set_in_league(
-      "rights",
-      `{"refuse_trade_with_club": {"years": 5}, "refuse_trade": {"years": 0}}`,
-    )
-    expect run_on_files("check") == CommandResult {
-      exit_code: 1,
-      stdout: "2 moves, 1 refused\n",
-      stderr: "moves:3: 2026-07-01 trade Al is refused: he has to consent first\n",
-    }
   })
 }
 
@@ -720,92 +573,6 @@ test "every command warns once of each row that may not mean to send him down, a
   })
 }
 
-test "a move that's dated past the calendar is reported, though an earlier day is asked for"
-    with scenarios {
-  (date, is_reached) = each(("2062-05-01", false), ("2027-09-28", false), ("2027-09-27", true))
-  expected = if is_reached { (0, "") } else { (1, outside_calendar(3, "{date} release Al")) }
-  with_demo(() => {
-    set_moves([als_signing, "{date},Al,release,"])
-    balances = run_on_files("balances", "--before 2027-01-01")
-    roster = run_on_files("roster", "--on 2026-07-01")
-    player = run_on_files("player", "Al --on 2026-07-01")
-    expect balances.stdout == table_text("2027-01-01,Al,Owls,top,no,2.000,2.000,3")
-    expect only_roster_line(roster.stdout).starts_with("Al Owls top 1.097 ")
-    expect player.stdout.contains("Service 1.097.")
-    for result in [balances, roster, player] {
-      expect (result.exit_code, result.stderr) == expected
-    }
-  })
-}
-
-test "a move past the calendar comes after the other refusals, and no other later move is tried"
-    with scenarios {
-  with_demo(() => {
-    set_moves([
-      als_signing,
-      "2062-05-01,Al,release,",
-      "2025-05-01,Al,promote,",
-      "2026-08-01,Al,promote,",
-    ])
-    expect run_on_files("roster", "--on 2026-07-01").stderr
-      == "moves:4: 2025-05-01 promote Al is refused: he is already at the top level\n"
-        + outside_calendar(3, "2062-05-01 release Al")
-  })
-}
-
-// Dates on both sides of each end of the demo's calendar, and of a day that's asked for.
-table MoveDay       | date: Str    | is_reached: Bool {
-  long_before       | "1962-05-01" | false
-  just_before       | "2014-10-04" | false
-  first_in_reach    | "2014-10-05" | true
-  eve_of_an_opening | "2026-03-25" | true
-  opening           | "2026-03-26" | true
-  after_an_opening  | "2026-03-27" | true
-  last_in_reach     | "2027-09-27" | true
-  just_after        | "2027-09-28" | false
-  long_after        | "2062-05-01" | false
-  last_there_is     | "9999-12-31" | false
-}
-
-// Nobody named Bo ever signs, so each of his moves is refused if it's tried.
-test "every command answers, and reports each move that the calendar doesn't reach" (
-  asked: TableDay,
-  days: [MoveDay; 5],
-  has_balances: Bool,
-) with scenarios {
-  by_date = List
-    .filled_by(days.size, position => (days[position], position + 3))
-    .sorted_by(((day, _)) => day.date)
-
-  with_balances(
-    if has_balances { "2014-10-05,Cy,Owls,top,no,1.000,1.000,1" } else { "" },
-    :whole_calendar,
-    () => {
-      releases = days.map(day => "{day.date},Bo,release,").join("\n")
-      set_moves(["2014-10-05,Al,sign_major,Owls", releases])
-      for (command, arguments) in commands_on(asked.date) {
-        var expected = ""
-        for (day, line) in by_date {
-          is_tried = command == "check"
-            or day.date < asked.date
-            or (day.date == asked.date and command != "balances")
-          if not day.is_reached {
-            expected.add(outside_calendar(line, "{day.date} release Bo"))
-          } else if is_tried {
-            expected.add(
-              "moves:{line}: {day.date} release Bo is refused: he isn't under contract\n"
-            )
-          }
-        }
-
-        CommandResult { exit_code, stdout, stderr } = run_on_files(command, arguments)
-        expect stderr == expected and not stdout.is_empty()
-        expect exit_code == if expected.is_empty() { 0 } else { 1 }
-      }
-    },
-  )
-}
-
 // Al spends 2025 on option, and is hurt in August.
 fn hurt_on_option(later_moves: [Str]) {
   set_moves([als_signing, "2025-03-20,Al,demote,", "2025-08-01,Al,injure,", later_moves.join("\n")])
@@ -905,28 +672,4 @@ test "no-break spaces around the cells of a balance are trimmed" with scenarios 
       expect roster_line("2026-05-02").starts_with("Al Owls top 11.037 ")
     },
   )
-}
-
-// A year in two halves, which meet a day later in 2026 than in 2025.
-const halves: List<Text> = [
-  `{"first": "2025-04-01", "last": "2025-06-20"}`,
-  `{"first": "2025-06-21", "last": "2025-09-28"}`,
-  `{"first": "2026-04-01", "last": "2026-06-21"}`,
-  `{"first": "2026-06-22", "last": "2026-09-28"}`,
-]
-
-test "estimates can drop a season, at either end of a calendar that has part of a year there"
-    with scenarios {
-  with_demo(() => {
-    set_moves([als_signing])
-    set_in_league("seasons", "[{halves.join(",")}]")
-    expect roster_line("2026-05-01").ends_with(" about 2030-09-29")
-    expect roster_line("2025-09-29").starts_with("Al Owls top 1.009 ")
-
-    set_in_league("seasons", "[{halves[..3].join(",")}]")
-    expect roster_line("2026-05-01").ends_with(" about 2036-06-22")
-
-    set_in_league("seasons", "[{halves[1..].join(",")}]")
-    expect roster_line("2025-09-29").starts_with("Al Owls top 0.100 ")
-  })
 }
