@@ -2,13 +2,12 @@
 import tasks
 import server/scenarios { CommandResult, read_file, run_command, write_file }
 import ./book { replay }
-import ./player { Level }
 
 // Setting the scene. Its files are named league, moves and, if it has balances, table.
 
 pub const demo_league: [u8] = embed "../demo/league.json"
 const demo_moves: [u8] = embed "../demo/moves.csv"
-const balances_header = "date,player,club,level,injured,service,club_service,options_left\n"
+pub const balances_header = "date,player,club,level,injured,service,club_service,options_left\n"
 
 // The demo's league and moves, with no balances.
 pub fn with_demo(scene: fn()) {
@@ -38,7 +37,7 @@ pub fn set_in_league(field: Str, value: Str) {
   write_file("league", league.json())
 }
 
-fn keep_seasons_from_2026() {
+pub fn keep_seasons_from_2026() {
   set_in_league(
     "seasons",
     `[{"first": "2026-03-26", "last": "2026-09-27"}, {"first": "2027-03-25", "last": "2027-09-26"}]`,
@@ -52,13 +51,13 @@ pub fn set_moves(rows: [Str]) {
 // Puts these rows after the demo's moves, so the first is on line 20.
 pub fn add_moves(rows: Str) { write_file("moves", concat([demo_moves, rows])) }
 
-fn set_balances(rows: Str) { write_file("table", table_text(rows)) }
+pub fn set_balances(rows: Str) { write_file("table", table_text(rows)) }
 
 pub fn table_text(rows: Str) -> Text { "{balances_header}{rows}\n" }
 
 // Sample input.
 
-const al_row = "2026-01-01,Al,Owls,top,no,4.150,2.000,1"
+pub const al_row = "2026-01-01,Al,Owls,top,no,4.150,2.000,1"
 pub const als_signing = "2025-01-01,Al,sign_major,Owls"
 pub const short_season = `{"first": "2020-07-23", "last": "2020-09-27"}`
 
@@ -96,13 +95,13 @@ pub fn commands_on(day: Str) -> List<(Text, Text)> {
 // Reading its answer.
 
 // What a run printed, which has to have exited with 0 and complained of nothing.
-fn clean_output(result: CommandResult) -> Text {
+pub fn clean_output(result: CommandResult) -> Text {
   expect (result.exit_code, result.stderr) == (0, "")
   result.stdout
 }
 
 // The lines, with one space between their words.
-fn squeezed_lines(output: Str) -> List<Text> {
+pub fn squeezed_lines(output: Str) -> List<Text> {
   output.lines().map(line => line.words().list().join(" "))
 }
 
@@ -129,7 +128,7 @@ pub fn bad_input(message: Str) -> CommandResult {
   CommandResult { exit_code: 2, stderr: "service-time: {message}\n" }
 }
 
-fn expect_every_command_to_stop(day: Str, message: Str) {
+pub fn expect_every_command_to_stop(day: Str, message: Str) {
   for (command, arguments) in commands_on(day) {
     expect run_on_files(command, arguments) == bad_input(message)
   }
@@ -139,7 +138,7 @@ pub fn expect_bad_league(message: Str) {
   expect_every_command_to_stop("2020-11-01", "league: {message}")
 }
 
-fn expect_one_refusal(result: CommandResult, ending: Str) {
+pub fn expect_one_refusal(result: CommandResult, ending: Str) {
   expect (result.exit_code, result.stderr.lines().size) == (1, 1)
   expect result.stderr.ends_with("{ending}\n")
 }
@@ -148,7 +147,7 @@ pub fn outside_calendar(line: Int, move: Str) -> Text {
   "moves:{line}: {move} is refused: the league's calendar doesn't reach that date\n"
 }
 
-fn option_warning(name: Str, line: Int) -> Text {
+pub fn option_warning(name: Str, line: Int) -> Text {
   "service-time: warning: table: {name} is optioned on line {line}, so he is down for the coming "
     + "season: write recalled if his option has ended\n"
 }
@@ -161,227 +160,6 @@ test "damaged moves are read or refused, and never panic or hang" (position: u16
     sheet = read_moves(damaged.utf8_lossy()) catch _ { return 0 }
     league = League.from_json(demo_league.utf8_lossy())
     replay(league, sheet.moves, none, (_, _) => {}).players.size
-  })
-}
-
-test "player shows his balance, and only what has happened since" with scenarios {
-  with_balances(al_row, :calendar_from_2026, () => {
-    lines = player_lines("Al", "2026-04-17")
-    expect lines[..12] == [
-      "Al on 2026-04-17: Owls, top",
-      "Service 5.000. Option years: 2 used, 1 left.",
-      "Balance on 2026-01-01: service 4.150, option years used 2.",
-      "",
-      "Season Top days Option days Service days Option year",
-      "2026 22 0 22 -",
-      "",
-      "Right Has it Service reached",
-      "arbitration held -",
-      "free_agency from 2027-09-27 2027-04-15",
-      "refuse_outright held -",
-      "refuse_demotion since 2026-04-17 2026-04-16",
-    ]
-    expect lines.has("demote no: he has to consent first")
-    expect player_lines("Al", "2026-04-16").has("demote permitted")
-    expect run_on_files("player", "Al --on 2026-04-17 --json").stdout.contains(
-      `"balance":{"date":"2026-01-01","service":{"years":4,"days":150},"option_years_used":2}`
-    )
-  })
-}
-
-test "a player with no row has no balance in his text or his JSON" with scenarios {
-  arguments = "Di --on 2026-04-17 {each("", "--json")}"
-  with_balances(al_row, :calendar_from_2026, () => {
-    set_moves(["2026-01-01,Di,sign_major,Owls"])
-    result = run_on_files("player", arguments)
-    expect result == run_command("player league moves {arguments}")
-    expect result.exit_code == 0 and not result.stdout.lower_ascii().contains("balance")
-  })
-}
-
-test "the time with his club in a balance counts toward his veto" with scenarios {
-  with_balances("2026-01-01,Bo,Owls,top,no,11.000,4.171,0", :calendar_from_2026, () => {
-    set_moves(["2026-03-26,Bo,trade,Herons"])
-    expect clean_output(run_on_files("check")) == "1 move, 0 refused\n"
-
-    set_moves(["2026-03-27,Bo,trade,Herons"])
-    expect_one_refusal(run_on_files("check"), "trade Bo is refused: he has to consent first")
-  })
-}
-
-test "an unsigned veteran keeps his veto only with his last club" with scenarios {
-  with_balances("2026-01-01,Bo,Owls,unsigned,no,11.000,5.000,0", :calendar_from_2026, () => {
-    set_moves(["2026-01-01,Bo,sign_major,Owls", "2026-07-01,Bo,trade,Herons"])
-    expect_one_refusal(run_on_files("check"), "trade Bo is refused: he has to consent first")
-
-    set_moves(["2026-01-01,Bo,sign_major,Pilots", "2026-07-01,Bo,trade,Herons"])
-    expect clean_output(run_on_files("check")) == "2 moves, 0 refused\n"
-  })
-}
-
-test "a balance on opening day leaves that day to be counted" with scenarios {
-  (promoted, expected) = each(
-    ("2026-04-14", "Cy Owls top 1.100 1 permitted "),
-    ("2026-04-15", "Cy Owls top 1.094 0 needs waivers "),
-  )
-  with_balances("2026-03-26,Cy,Owls,optioned,no,0.100,0.100,1", :calendar_from_2026, () => {
-    set_moves(["{promoted},Cy,promote,"])
-    expect roster_line("2027-01-01").starts_with(expected)
-  })
-}
-
-test "moves and reports from before the balances are refused" with scenarios {
-  with_balances(al_row, :calendar_from_2026, () => {
-    set_moves([
-      "2025-12-31,Al,release,",
-      "2025-12-31,Di,sign_minor,Owls",
-      "2026-01-01,Al,trade,Herons",
-      "2026-01-01,Di,sign_minor,Owls",
-    ])
-    expect run_on_files("check") == CommandResult {
-      exit_code: 1,
-      stdout: "4 moves, 2 refused\n",
-      stderr: "moves:2: 2025-12-31 release Al is refused: the balances are dated later\n"
-        + "moves:3: 2025-12-31 sign_minor Di is refused: the balances are dated later\n",
-    }
-
-    rows = squeezed_lines(run_on_files("roster", "--on 2026-01-01").stdout)[1..]
-    expect rows.size == 2
-    expect rows[0].starts_with("Al Herons top 4.150 ")
-    expect rows[1].starts_with("Di Owls minors 0.000 ")
-
-    too_early = bad_input("the balances are dated later than 2025-12-31")
-    expect run_on_files("roster", "--on 2025-12-31") == too_early
-    expect run_on_files("player", "Al --on 2025-12-31") == too_early
-  })
-}
-
-fn expect_bad_balances(rows: Str, message: Str, line: Int = 2) {
-  set_balances(rows)
-  expect_every_command_to_stop("2027-01-01", "table: {message}, on line {line}")
-}
-
-test "a bad balance stops every command, which names its line" with scenarios {
-  in_season = "the date must be between seasons or an opening day"
-  malformed = "service: must have years, a point and three digits, such as 2.100"
-  (from, to, message) = each(
-    ("2026-01-01", "2026-03-27", in_season),
-    ("2026-01-01", "2026-09-27", in_season),
-    ("2026-01-01", "2027-09-28", "the league's calendar doesn't reach that date"),
-    ("Owls", "owls", "the league has no such club"),
-    ("4.150", "4.15", malformed),
-    ("4.150", "4", malformed),
-    ("4.150", "4.172", "the days after the point must be fewer than days_per_year"),
-    ("4.150", "3652424.000", "the service is too large to count"),
-    ("2.000", "4.151", "club_service is more than service"),
-    ("2.000", "", "club_service: must have years, a point and three digits, such as 2.100"),
-    ("2.000,1", "2.000,4", "options_left is more than the league allows"),
-    (
-      "top,no,4.150,2.000,1",
-      "optioned,no,4.150,2.000,0",
-      "he can't be optioned with no options left",
-    ),
-    ("top,no", "unsigned,yes", "an unsigned player can't be injured"),
-  )
-  with_balances(
-    "",
-    :calendar_from_2026,
-    () => expect_bad_balances(al_row.replace(from, to), message),
-  )
-}
-
-test "a repeated player or a second date is blamed on the later line" with scenarios {
-  with_balances("", :calendar_from_2026, () => {
-    expect_bad_balances("{al_row}\n{al_row}", "this player already has a row", line: 3)
-    bo_row = "2026-01-02,Bo,Owls,top,no,11.000,4.171,0"
-    expect_bad_balances("{al_row}\n{bo_row}", "the date must be the same in every row", line: 3)
-  })
-}
-
-test "a header with no rows changes nothing" with scenarios {
-  command = each("check league moves", "roster league moves --on 2019-07-01 --json")
-  with_demo(() => {
-    write_file("table", balances_header)
-    expect run_command("{command} --balances table") == run_command(command)
-  })
-}
-
-const demo_rows = """
-  2026-01-01,Jun Sato,Owls,top,no,0.165,0.165,3
-  2026-01-01,Rafa Ibarra,Pilots,top,no,2.000,1.025,0
-  2026-01-01,Walt Okafor,Owls,top,no,11.000,11.000,3
-  """
-
-test "balances prints a row for everyone who is in the record by then" with scenarios {
-  with_demo(() => {
-    expect run_on_files("balances", "--before 2026-01-01")
-      == CommandResult { stdout: table_text(demo_rows) }
-    expect run_on_files("balances", "--before 2015-01-12")
-      == CommandResult { stdout: balances_header }
-  })
-}
-
-test "balances needs a date that a balance could have, and none before those given" with scenarios {
-  with_demo(() => {
-    expect run_on_files("balances", "--before 2026-07-01")
-      == bad_input("--before 2026-07-01: the date must be between seasons or an opening day")
-    expect run_on_files("balances", "--before 2027-09-28")
-      == bad_input("the league's calendar doesn't reach 2027-09-28: list the next season")
-
-    set_balances(demo_rows)
-    expect run_on_files("balances", "--before 2025-12-31")
-      == bad_input("the balances are dated later than 2025-12-31")
-  })
-}
-
-test "the demo's balances and its moves of 2026 stand in for its whole record" with scenarios {
-  with_demo(() => {
-    roster = run_on_files("roster", "--on 2026-07-01").stdout
-    next_table = run_on_files("balances", "--before 2027-01-01").stdout
-    expect next_table.lines()[1] == "2027-01-01,Jun Sato,Owls,recalled,no,1.060,1.060,2"
-
-    keep_seasons_from_2026()
-    set_balances(demo_rows)
-    set_moves(["2026-06-29,Walt Okafor,consent_trade,Herons", "2026-06-01,Jun Sato,demote,"])
-    expect run_on_files("roster", "--on 2026-07-01")
-      == CommandResult { stdout: roster.replace("since 2020-09-28", "held") }
-    expect run_on_files("balances", "--before 2027-01-01") == CommandResult { stdout: next_table }
-  })
-}
-
-test "balances warns of paperwork that's still good, and leaves out its day's moves"
-    with scenarios {
-  with_balances(al_row, :calendar_from_2026, () => {
-    set_moves(["2026-12-01,Al,clear_waivers,", "2026-12-08,Al,release,"])
-    expect run_on_files("balances", "--before 2026-12-07") == CommandResult {
-      stdout: table_text("2026-12-07,Al,Owls,top,no,5.150,3.000,1"),
-      stderr: "service-time: warning: the paperwork of Al is still good on 2026-12-07, "
-        + "and is dropped\n",
-    }
-
-    expect run_on_files("balances", "--before 2026-12-08")
-      == CommandResult { stdout: table_text("2026-12-08,Al,Owls,top,no,5.150,3.000,1") }
-    expect run_on_files("balances", "--before 2026-12-09")
-      == CommandResult { stdout: table_text("2026-12-09,Al,Owls,unsigned,no,5.150,3.000,1") }
-  })
-}
-
-test "balances reports the moves before its date that are refused" with scenarios {
-  with_balances(al_row, :calendar_from_2026, () => {
-    set_moves(["2026-01-31,Al,promote,", "2026-02-01,Al,activate,"])
-    expect run_on_files("balances", "--before 2026-02-01") == CommandResult {
-      exit_code: 1,
-      stdout: table_text("2026-02-01,Al,Owls,top,no,4.150,2.000,1"),
-      stderr: "moves:2: 2026-01-31 promote Al is refused: he is already at the top level\n",
-    }
-  })
-}
-
-test "a name with quotes and a comma reads back from the printed table" with scenarios {
-  with_balances(al_row.replace("Al", `"Al ""Ace"" Smith, Jr."`), :calendar_from_2026, () => {
-    write_file("table", run_on_files("balances", "--before 2026-12-09").stdout)
-    roster = run_on_files("roster", "--on 2026-12-09 --json").stdout
-    expect json.decode<List<Report>>(roster).map(each => each.player) == [`Al "Ace" Smith, Jr.`]
   })
 }
 
@@ -522,54 +300,6 @@ test "a veteran's trade lines come in order of club name" with scenarios {
 
     flo = json.decode<Report>(player_json("Flo", "2021-05-01"))
     expect flo.moves.filter_map(verdict => verdict.club) == ["Herons", "Pilots"]
-  })
-}
-
-test "optioned in a winter table costs him the coming season, and every command warns of it"
-    with scenarios {
-  with_balances("2025-09-29,Al,Owls,optioned,no,5.100,5.100,1", :whole_calendar, () => {
-    roster = run_on_files("roster", "--on 2026-09-28")
-    expect only_roster_line(roster.stdout).starts_with("Al Owls recalled 5.100 0 ")
-
-    for (command, arguments) in commands_on("2026-09-28") {
-      result = run_on_files(command, arguments)
-      expect (result.exit_code, result.stderr) == (0, option_warning("Al", 2))
-    }
-  })
-}
-
-test "there's no warning for recalled, or for optioned on an opening day" with scenarios {
-  (row, expected) = each(
-    ("2025-09-29,Al,Owls,recalled,no,5.100,5.100,1", "Al Owls top 6.100 1 "),
-    ("2026-03-26,Al,Owls,optioned,no,5.100,5.100,1", "Al Owls recalled 5.100 0 "),
-  )
-  with_balances(row, :whole_calendar, () => {
-    expect roster_line("2026-09-28").starts_with(expected)
-  })
-}
-
-data DrawnRow { level: Level, is_injured: Bool, follows_blank_line: Bool }
-
-test "every command warns once of each row that may not mean to send him down, and of no other" (
-  day: TableDay,
-  drawn: [DrawnRow; 4],
-) with scenarios {
-  var rows = List<Text>(), warnings = ""
-  for position, row in drawn {
-    name = ["Di", "Al", "Cy", "Bo"][position]
-    injured = if row.is_injured and row.level is not :unsigned { "yes" } else { "no" }
-    if row.follows_blank_line { rows.push("") }
-    rows.push("{day.date},{name},Owls,{row.level.name},{injured},1.000,1.000,1")
-    if row.level is :optioned and not day.is_opening {
-      warnings.add(option_warning(name, 1 + rows.size))
-    }
-  }
-
-  with_balances(rows.join("\n"), :whole_calendar, () => {
-    for (command, arguments) in commands_on("2027-09-27") {
-      CommandResult { exit_code, stdout, stderr } = run_on_files(command, arguments)
-      expect (exit_code, stderr) == (0, warnings) and not stdout.is_empty()
-    }
   })
 }
 
