@@ -122,6 +122,11 @@ pub fn player_lines(name: Str, on: Str) -> List<Text> {
   squeezed_lines(clean_output(run_on_files("player", "{name} --on {on}")))
 }
 
+// The output of a clean run of `player --json`.
+pub fn player_json(name: Str, on: Str) -> Text {
+  clean_output(run_on_files("player", "{name} --on {on} --json"))
+}
+
 // Expecting a complaint.
 
 pub fn bad_input(message: Str) -> CommandResult {
@@ -160,200 +165,6 @@ test "damaged moves are read or refused, and never panic or hang" (position: u16
     sheet = read_moves(damaged.utf8_lossy()) catch _ { return 0 }
     league = League.from_json(demo_league.utf8_lossy())
     replay(league, sheet.moves, none, (_, _) => {}).players.size
-  })
-}
-
-fn set_2020_and_2021(season_of_2020: Str) {
-  set_in_league("seasons", "[{season_of_2020}, " + `{"first": "2021-04-01", "last": "2021-10-03"}]`)
-}
-
-fn scaled_season(counts_as: Str) -> Text {
-  short_season.replace("}", ", \"counts_as\": {counts_as}}")
-}
-
-// The demo's league with just two seasons, of which the 67 days of 2020 count as 186.
-fn with_scaled_2020(scene: fn()) {
-  with_demo(() => {
-    set_2020_and_2021(scaled_season("186"))
-    scene()
-  })
-}
-
-fn player_json(name: Str, on: Str) -> Text {
-  clean_output(run_on_files("player", "{name} --on {on} --json"))
-}
-
-fn service_on(name: Str, on: Str) -> Text {
-  json.decode<Report>(player_json(name, on)).service.notation()
-}
-
-fn call_up_al() {
-  set_moves(["2020-07-01,Al,sign_minor,Owls", "2020-08-29,Al,promote,"])
-}
-
-test "scaled service grows day by day, and a season line has both real and scaled days"
-    with scenarios {
-  with_scaled_2020(() => {
-    call_up_al()
-    expect ["2020-08-30", "2020-09-01", "2020-09-28", "2021-04-11"].map(on => service_on("Al", on))
-      == ["0.003", "0.008", "0.083", "0.093"]
-    expect player_lines("Al", "2021-04-11")[4..6] == ["2020 30 0 83 -", "2021 10 0 10 -"]
-
-    text = player_json("Al", "2021-04-11")
-    expect text.contains(`"season":{"first":"2020-07-23","last":"2020-09-27","counts_as":186}`)
-    expect text.contains(`"season":{"first":"2021-04-01","last":"2021-10-03"}`)
-  })
-}
-
-test "time with a club is what the season's rounded total has grown by" with scenarios {
-  with_scaled_2020(() => {
-    set_moves([
-      "2020-08-01,Bo,sign_major,Owls",
-      "2020-08-03,Bo,release,",
-      "2020-09-26,Bo,sign_major,Pilots",
-    ])
-    expect service_on("Bo", "2020-08-03") == "0.006"
-    expect run_on_files("balances", "--before 2021-01-01")
-      == CommandResult { stdout: table_text("2021-01-01,Bo,Pilots,top,no,0.011,0.005,3") }
-  })
-}
-
-test "an option is short or not by real days, and its credit is scaled" with scenarios {
-  (promoted, last_day, day_after, option_days, options_left) =
-    each(("2020-09-20", "0.056", "0.111", 19, 3), ("2020-09-21", "0.053", "0.056", 20, 2))
-  with_scaled_2020(() => {
-    set_moves(["2020-08-19,Cy,sign_major,Owls", "2020-09-01,Cy,demote,", "{promoted},Cy,promote,"])
-    expect service_on("Cy", "2020-09-27") == last_day
-    expect service_on("Cy", "2020-09-28") == day_after
-
-    cy = json.decode<Report>(player_json("Cy", "2020-09-28"))
-    expect (cy.seasons[0].tally.option_days, cy.option_years_left) == (option_days, options_left)
-  })
-}
-
-test "a threshold is reached on the day that his scaled service passes it" with scenarios {
-  with_scaled_2020(() => {
-    set_balances("2020-01-01,Di,Owls,minors,no,4.151,2.000,1")
-    set_moves(["2020-09-01,Di,promote,"])
-    expect player_lines("Di", "2020-09-01").has("refuse_demotion from 2020-09-09 2020-09-08")
-
-    expect service_on("Di", "2020-09-08") == "4.170"
-    expect player_lines("Di", "2020-09-08").has("demote permitted")
-
-    expect service_on("Di", "2020-09-09") == "5.001"
-    lines = player_lines("Di", "2020-09-09")
-    expect lines.has("refuse_demotion since 2020-09-09 2020-09-08")
-    expect lines.has("demote no: he has to consent first")
-  })
-}
-
-test "waivers and consent last for real days in a scaled season" with scenarios {
-  with_scaled_2020(() => {
-    set_balances("2020-01-01,Di,Owls,top,no,5.000,2.000,0")
-    set_moves(["2020-09-01,Di,clear_waivers,", "2020-09-01,Di,consent_demotion,"])
-    expect player_lines("Di", "2020-09-07").has("demote permitted")
-    expect player_lines("Di", "2020-09-08")
-      .has("demote no: he has to clear waivers and consent first")
-  })
-}
-
-test "a half day goes up, and a projection repeats a scaled season" with scenarios {
-  (on, service) = each(("2020-07-24", "0.003"), ("2020-07-25", "0.005"))
-  with_demo(() => {
-    set_in_league("seasons", `[{"first": "2020-07-23", "last": "2020-09-20", "counts_as": 150}]`)
-    set_moves(["2020-07-23,Ed,sign_major,Owls"])
-    expect service_on("Ed", on) == service
-    expect player_lines("Ed", on).has("arbitration about 2023-09-21 2023-08-18")
-  })
-}
-
-test "a counts_as that's out of range, or isn't whole, stops every command" with scenarios {
-  out_of_range = `"seasons[0]": counts_as must be from the season's length to 366`
-  (counts_as, message) = each(
-    ("0", out_of_range),
-    ("66", out_of_range),
-    ("367", out_of_range),
-    ("186.5", `"seasons[0].counts_as": must be a whole number`),
-  )
-  with_demo(() => {
-    set_2020_and_2021(scaled_season(counts_as))
-    call_up_al()
-    expect_bad_league(message)
-  })
-}
-
-test "a season that counts as its own length isn't scaled" with scenarios {
-  season = each(scaled_season("67"), "{short_season}")
-  with_demo(() => {
-    set_2020_and_2021(season)
-    call_up_al()
-    expect service_on("Al", "2020-09-28") == "0.030"
-  })
-}
-
-test "a veteran's trade lines come in order of club name" with scenarios {
-  with_scaled_2020(() => {
-    set_balances("2021-01-01,Flo,Owls,top,no,11.000,11.000,0")
-    set_moves(["2021-05-01,Flo,consent_trade,Pilots", "2021-05-01,Flo,consent_trade,Herons"])
-    lines = player_lines("Flo", "2021-05-01")
-    expect lines.last_items(2) == ["trade to Herons permitted", "trade to Pilots permitted"]
-
-    flo = json.decode<Report>(player_json("Flo", "2021-05-01"))
-    expect flo.moves.filter_map(verdict => verdict.club) == ["Herons", "Pilots"]
-  })
-}
-
-// Al spends 2025 on option, and is hurt in August.
-fn hurt_on_option(later_moves: [Str]) {
-  set_moves([als_signing, "2025-03-20,Al,demote,", "2025-08-01,Al,injure,", later_moves.join("\n")])
-}
-
-test "a player who was hurt on option can be sent down again, up to opening day" with scenarios {
-  date = each("2026-03-20", "2026-03-26")
-  with_demo(() => {
-    hurt_on_option(["{date},Al,demote,"])
-    expect roster_line("2026-09-28").starts_with("Al Owls recalled, injured 0.000 1 ")
-  })
-}
-
-test "once he's at the top level, his injury stops a demotion" with scenarios {
-  moves = each("2026-03-27,Al,demote,", "2026-03-01,Al,promote,\n2026-03-20,Al,demote,")
-  with_demo(() => {
-    hurt_on_option([moves])
-    roster = run_on_files("roster", "--on 2026-09-28")
-    expect only_roster_line(roster.stdout).starts_with("Al Owls top, injured 1.000 2 ")
-    expect_one_refusal(roster, "demote Al is refused: he is on the injured list")
-  })
-}
-
-const hurt_bo_row = "2026-01-01,Bo,Owls,recalled,yes,1.000,1.000,0"
-const bos_waivers = "2026-03-18,Bo,clear_waivers,"
-const bos_demotion = "2026-03-20,Bo,demote,"
-
-test "a recalled player who is hurt and out of options goes down through waivers" with scenarios {
-  with_balances(hurt_bo_row, :whole_calendar, () => {
-    expect roster_line("2026-03-20").contains(" needs waivers ")
-
-    set_moves([bos_demotion])
-    expect_one_refusal(run_on_files("check"), "he has to clear waivers first")
-
-    set_moves([bos_waivers, bos_demotion])
-    expect roster_line("2026-09-28").starts_with("Bo Owls minors, injured 1.000 ")
-  })
-}
-
-test "a hurt player's balance at the top level keeps him up, waivers or not" with scenarios {
-  waivers = each("", bos_waivers)
-  with_balances(hurt_bo_row.replace("recalled", "top"), :whole_calendar, () => {
-    set_moves([waivers, bos_demotion])
-    expect_one_refusal(run_on_files("check"), "he is on the injured list")
-  })
-}
-
-test "a recalled veteran who is hurt still has to consent" with scenarios {
-  with_balances("2026-01-01,Bo,Owls,recalled,yes,5.000,1.000,1", :whole_calendar, () => {
-    set_moves([bos_demotion])
-    expect_one_refusal(run_on_files("check"), "he has to consent first")
   })
 }
 

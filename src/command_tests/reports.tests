@@ -2,7 +2,8 @@
 import json
 import server/scenarios { CommandResult }
 import /src/main {
-  add_moves, bad_input, player_lines, run_on_files, set_in_league, set_moves, with_demo,
+  add_moves, bad_input, player_json, player_lines, run_on_files, set_in_league, set_moves,
+  with_balances, with_demo,
 }
 import /src/report { Report }
 
@@ -121,6 +122,17 @@ test "player names the club that a veteran has agreed to go to" with scenarios {
     lines = player_lines("Al", "2026-07-01")
     expect lines.has("trade no: he has to consent first")
     expect lines.has("trade to Herons permitted")
+  })
+}
+
+test "a veteran's trade lines come in order of club name" with scenarios {
+  with_balances("2021-01-01,Flo,Owls,top,no,11.000,11.000,0", :whole_calendar, () => {
+    set_moves(["2021-05-01,Flo,consent_trade,Pilots", "2021-05-01,Flo,consent_trade,Herons"])
+    lines = player_lines("Flo", "2021-05-01")
+    expect lines.last_items(2) == ["trade to Herons permitted", "trade to Pilots permitted"]
+
+    flo = json.decode<Report>(player_json("Flo", "2021-05-01"))
+    expect flo.moves.filter_map(verdict => verdict.club) == ["Herons", "Pilots"]
   })
 }
 
