@@ -6,12 +6,6 @@ import ./report { report }
 const header = "date,player,club,level,injured,service,club_service,options_left"
 const al = "2020-01-01,Al,Owls,top,no,4.150,2.000,1"
 
-test "balances are read as moves are, by column and without the spaces around a cell" {
-  text = "\u{feff}note, options_left, club_service, service, injured, level, club, player, date\r\n"
-    + "\r\nlefty, 1, 2.000, 4.150, no, top, Owls\u{a0}, \u{3000}Al, 2020-01-01\r\n"
-  expect read_balances(text) == BalanceSheet { balances: [balance()], lines: [3] }
-}
-
 test "a header needs no rows, but it needs every column" {
   expect read_balances(header) == BalanceSheet {}
   names = header.split(',').list()

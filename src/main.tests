@@ -1,12 +1,11 @@
-// These tests run the real main on a simulated machine.
-import tasks
+// The helpers that run the real main on a simulated machine. The tests that use them are in
+// command_tests/, with a file for each subject, and in leftovers.tests.
 import server/scenarios { CommandResult, read_file, run_command, write_file }
-import ./book { replay }
 
 // Setting the scene. Its files are named league, moves and, if it has balances, table.
 
 pub const demo_league: [u8] = embed "../demo/league.json"
-const demo_moves: [u8] = embed "../demo/moves.csv"
+pub const demo_moves: [u8] = embed "../demo/moves.csv"
 pub const balances_header = "date,player,club,level,injured,service,club_service,options_left\n"
 
 // The demo's league and moves, with no balances.
@@ -155,62 +154,4 @@ pub fn outside_calendar(line: Int, move: Str) -> Text {
 pub fn option_warning(name: Str, line: Int) -> Text {
   "service-time: warning: table: {name} is optioned on line {line}, so he is down for the coming "
     + "season: write recalled if his option has ended\n"
-}
-
-test "damaged moves are read or refused, and never panic or hang" (position: u16, byte: u8?) {
-  var damaged = copy demo_moves
-  index = Int(position) % damaged.size
-  if byte is some(new) { damaged[index] = new } else { damaged.truncate(index) }
-  _ = tasks.isolated(limits: tasks.Limits { cpu: :total(1s), memory: 1 << 28 }, () => {
-    sheet = read_moves(damaged.utf8_lossy()) catch _ { return 0 }
-    league = League.from_json(demo_league.utf8_lossy())
-    replay(league, sheet.moves, none, (_, _) => {}).players.size
-  })
-}
-
-test "a row of empty cells isn't a move, but its line is counted" with scenarios {
-  with_demo(() => {
-    set_moves([als_signing, ",,,", "   ", "2025-05-01,Al,promote,"])
-    expect run_on_files("check") == CommandResult {
-      exit_code: 1,
-      stdout: "2 moves, 1 refused\n",
-      stderr: "moves:5: 2025-05-01 promote Al is refused: he is already at the top level\n",
-    }
-  })
-}
-
-test "a row of empty cells in the balances changes nothing" with scenarios {
-  with_balances(",,,,,,,\n{al_row}\n,,,,,,,", :whole_calendar, () => {
-    expect run_on_files("balances", "--before 2026-01-01")
-      == CommandResult { stdout: table_text(al_row) }
-  })
-}
-
-test "a row that has only a note is still bad input" with scenarios {
-  with_demo(() => {
-    write_file("moves", "date,player,move,club,note\n{als_signing},\n,,,,see below\n")
-    expect run_on_files("check")
-      == bad_input("moves: date: must be a date, such as 2026-01-02, on line 3")
-  })
-}
-
-fn with_no_break_spaces(row: Str) -> Text {
-  row.split(',').map(cell => "\u{a0}{cell}\u{a0}").join(",")
-}
-
-test "no-break spaces around the cells of a move are trimmed" with scenarios {
-  with_demo(() => {
-    set_moves([with_no_break_spaces(als_signing), "2025-05-01,Al,injure,\u{a0}"])
-    expect roster_line("2025-05-02").starts_with("Al Owls top, injured 0.036 ")
-  })
-}
-
-test "no-break spaces around the cells of a balance are trimmed" with scenarios {
-  with_balances(
-    with_no_break_spaces("2026-01-01,Al,Owls,top,no,11.000,11.000,0"),
-    :whole_calendar,
-    () => {
-      expect roster_line("2026-05-02").starts_with("Al Owls top 11.037 ")
-    },
-  )
 }
