@@ -34,3 +34,13 @@ test "a row that can't be read stops the run" with scenarios {
     expect run_on_files("check") == bad_input("moves: {bad.message}, on line 20")
   })
 }
+
+test "two columns can't have the same name, unless it's blank" with scenarios {
+  with_demo(() => {
+    write_file("moves", "date,player,move,club,note, note\n")
+    expect run_on_files("check") == bad_input("moves: two columns have the same name, on line 1")
+
+    write_file("moves", "date,player,move,club,,\n2025-01-01,Al,sign_major,Owls,,\n")
+    expect run_on_files("check") == CommandResult { stdout: "1 move, 0 refused\n" }
+  })
+}

@@ -85,3 +85,16 @@ test "a name with quotes and a comma reads back from the printed table" with sce
     expect json.decode<List<Report>>(roster).map(each => each.player) == [`Al "Ace" Smith, Jr.`]
   })
 }
+
+test "a short option's credit is time with the club that he ends the season with" with scenarios {
+  with_demo(() => {
+    set_moves([
+      "2026-08-01,Al,sign_major,Owls",
+      "2026-08-01,Al,demote,",
+      "2026-08-20,Al,promote,",
+      "2026-09-27,Al,trade,Pilots",
+    ])
+    expect run_on_files("balances", "--before 2027-01-01")
+      == CommandResult { stdout: table_text("2027-01-01,Al,Pilots,top,no,0.058,0.020,3") }
+  })
+}

@@ -154,3 +154,12 @@ test "there's no report for an unknown player, or a day past the calendar" with 
       == bad_input("the league's calendar doesn't reach 2028-03-25: list the next season")
   })
 }
+
+test "an unsigned player's right has no dates until he holds it" with scenarios {
+  with_balances("2026-01-01,Al,Owls,top,no,5.160,5.160,1", :whole_calendar, () => {
+    set_moves(["2026-06-01,Al,release,"])
+    in_july = player_lines("Al", "2026-07-01")
+    expect in_july[1].starts_with("Service 6.055.") and in_july.has("free_agency - -")
+    expect player_lines("Al", "2026-09-28").has("free_agency since 2026-09-28 2026-04-06")
+  })
+}

@@ -1,4 +1,4 @@
-// When a player who is hurt can be sent down.
+// When a player can be sent down, above all one who is hurt.
 import server/scenarios
 import /src/main {
   als_signing, expect_one_refusal, only_roster_line, roster_line, run_on_files, set_moves,
@@ -56,5 +56,14 @@ test "a recalled veteran who is hurt still has to consent" with scenarios {
   with_balances("2026-01-01,Bo,Owls,recalled,yes,5.000,1.000,1", :whole_calendar, () => {
     set_moves([bos_demotion])
     expect_one_refusal(run_on_files("check"), "he has to consent first")
+  })
+}
+
+test "a release and a minor league signing need no waivers or consent" with scenarios {
+  with_balances("2026-01-01,Al,Owls,top,no,11.000,11.000,0", :whole_calendar, () => {
+    set_moves(["2026-05-01,Al,demote,", "2026-05-01,Al,release,", "2026-05-01,Al,sign_minor,Owls"])
+    roster = run_on_files("roster", "--on 2026-07-01")
+    expect only_roster_line(roster.stdout).starts_with("Al Owls minors 11.036 ")
+    expect_one_refusal(roster, "demote Al is refused: he has to clear waivers and consent first")
   })
 }
