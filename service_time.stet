@@ -10,6 +10,7 @@ import ./src/balances_csv
 import ./src/book as books
 import ./src/carry
 import ./src/counts
+import ./src/csv_records
 import ./src/league as leagues
 import ./src/milestones
 import ./src/moves as records
@@ -36,7 +37,7 @@ pub type Move = records.Move
 pub type Kind = records.Kind
 pub type Name = records.Name
 pub type Sheet = moves_csv.Sheet
-pub type MissingColumn = moves_csv.MissingColumn
+pub type MissingColumn = csv_records.MissingColumn
 pub type Balance = balances.Balance
 pub type BalanceFault = balances.BalanceFault
 pub type BadBalance = balances.BadBalance

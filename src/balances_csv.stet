@@ -3,9 +3,9 @@ import csv
 import error { Sentence }
 import time { Date }
 import ./balances { Balance }
+import ./csv_records { each_record }
 import ./league { Service, ServiceYears }
 import ./moves { Name }
-import ./moves_csv { each_record }
 import ./player { Level }
 
 // `lines[i]` is the line that `balances[i]` starts on.

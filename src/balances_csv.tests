@@ -1,6 +1,6 @@
 import ./book { Book }
+import ./csv_records { MissingColumn }
 import ./fixtures { balance, date, majors }
-import ./moves_csv { MissingColumn }
 import ./report { report }
 
 const header = "date,player,club,level,injured,service,club_service,options_left"

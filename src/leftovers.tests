@@ -4,6 +4,7 @@ import csv
 import random { Rng }
 import server/scenarios { CommandResult, write_file }
 import ./balances_csv { BalanceSheet, read_balances }
+import ./csv_records { MissingColumn }
 import ./fixtures { balance, move }
 import ./main {
   al_row, als_signing, bad_input, roster_line, run_on_files, set_moves, table_text, with_balances,
@@ -75,8 +76,7 @@ test "a row with anything in it needs a cell for each column" {
 }
 
 test "a row of empty cells above the header is taken for the header" {
-  expect read_moves(",,,,\n{moves}") fails moves_csv.MissingColumn(missing)
-    and missing.name == "date"
+  expect read_moves(",,,,\n{moves}") fails MissingColumn(missing) and missing.name == "date"
 }
 
 test "a row of empty cells isn't a move, but its line is counted" with scenarios {
