@@ -16,6 +16,7 @@ import ./src/milestones
 import ./src/moves as records
 import ./src/moves_csv
 import ./src/player
+import ./src/replay as replays
 import ./src/report as reports
 import ./src/rights
 import ./src/scale
@@ -85,7 +86,7 @@ pub fn replay<E>(
   through: Date?,
   on_refusal: fn(Size, Refusal) fails E,
 ) -> Book fails E {
-  books.replay(league, moves, through, on_refusal)
+  replays.replay(league, moves, through, on_refusal)
 }
 
 // Like `replay`, but goes on from a book, such as the one that `Book.from_balances` makes.
@@ -95,7 +96,7 @@ pub fn replay_from<E>(
   through: Date?,
   on_refusal: fn(Size, Refusal) fails E,
 ) -> Book fails E {
-  books.replay_from(book, moves, through, on_refusal)
+  replays.replay_from(book, moves, through, on_refusal)
 }
 
 // Reports on a player at the start of `date`, after any moves of that day.

@@ -159,147 +159,3 @@ proof fn later_days_count_alike(before: Book, after: Book, name: Name) {
     }
   }
 }
-
-// Replays the moves into a book that has no balances.
-pub fn replay<E>(
-  take league: League,
-  moves: [Move],
-  through: Date?,
-  on_refusal: fn(Size, Refusal) fails E,
-) -> Book {
-  spec start = Book.new(old league)
-  spec due = replay_order(moves, through)
-  claim if succeeds { identical(result, replayed(start, moves, due)) }
-  claim before tell(_, position, reason) {
-    refusals(start, moves, due).get(tell.calls.size) == (position, reason)
-  }
-
-  claim if succeeds { tell.calls.size == refusals(start, moves, due).size } else { tell failed _ }
-
-  replay_from(Book.new(league), moves, through, on_refusal)
-}
-
-// Records the moves in order of date, and those of one day in the order given. It leaves out those
-// after `through`. `on_refusal` gets the position in `moves` of each one that's refused, and can
-// fail to stop the replay, which otherwise goes on without that move.
-pub fn replay_from<E>(
-  take book: Book,
-  moves: [Move],
-  through: Date?,
-  on_refusal: fn(Size, Refusal) fails E,
-) -> Book {
-  spec start = old book
-  spec due = replay_order(moves, through)
-  claim if succeeds { identical(result, replayed(start, moves, due)) }
-
-  // The caller hears of each refusal in turn, and of nothing else. Only it can stop the replay.
-  claim before tell(_, position, reason) {
-    refusals(start, moves, due).get(tell.calls.size) == (position, reason)
-  }
-
-  claim if succeeds { tell.calls.size == refusals(start, moves, due).size } else { tell failed _ }
-
-  for at, position in replay_order(moves, through) {
-    invariant identical(book, replayed(start, moves, due[..at]))
-    invariant tell.calls.size == refusals(start, moves, due[..at]).size
-
-    proof refusals_only_grow(start, moves, due, at + 1)
-    book.record(moves[position]) catch reason { tell(on_refusal, position, reason) }
-  }
-
-  book
-}
-
-// A claim can't name a callback's calls, so they all go through this.
-fn tell<E>(on_refusal: fn(Size, Refusal) fails E, position: Size, reason: Refusal) {
-  on_refusal(position, reason)
-}
-
-type Outcome = accepted(Book) | refused(Refusal)
-
-// What `record` would do, for claims. It's optional so that a recursive spec function can call it.
-fn Book.outcome_of(self, move: Move) -> Outcome? {
-  var book = copy self
-  book.record(move) catch reason { return :refused(reason) }
-  :accepted(book)
-}
-
-// The book after the moves at these positions have been tried, one at a time.
-spec fn replayed(start: Book, moves: [Move], order: [Size]) -> Book {
-  position = order.last() else return start
-  book = replayed(start, moves, order[..order.size - 1])
-  move = moves.get(position) else return book
-  if book.outcome_of(move) is some(:accepted(next)) { next } else { book }
-}
-
-// Those of them that were refused, and why.
-spec fn refusals(start: Book, moves: [Move], order: [Size]) -> [(Size, Refusal)] {
-  position = order.last() else return []
-  earlier = order[..order.size - 1]
-  so_far = refusals(start, moves, earlier)
-  move = moves.get(position) else return so_far
-  outcome = replayed(start, moves, earlier).outcome_of(move)
-  if outcome is some(:refused(reason)) { so_far + [(position, reason)] } else { so_far }
-}
-
-proof fn refusals_only_grow(start: Book, moves: [Move], order: [Size], count: Int) {
-  require 0 <= count <= order.size
-  decreases order.size
-
-  claim refusals(start, moves, order[..count]).is_prefix_of(refusals(start, moves, order))
-
-  if count < order.size {
-    refusals_only_grow(start, moves, order[..order.size - 1], count)
-  }
-}
-
-// Returns the positions of the moves to record, in the order to record them.
-fn replay_order(moves: [Move], through: Date?) -> List<Size> {
-  // It has every move up to the cut-off, and no other.
-  claim every position in result { position < moves.size }
-  claim every position, move in moves {
-    result.has(position) == (move.date <= (through else move.date))
-  }
-
-  // Each comes once, by date and then as given.
-  claim every later in 0..result.size {
-    every earlier in 0..later { comes_before(moves, result[earlier], result[later]) }
-  }
-
-  var positions: List<Size> = List.filled_by(moves.size, position => position)
-  if through is some(last) { positions.retain(position => moves[position].date <= last) }
-  positions.sort_by_int(position => moves[position].date.day_number())
-  positions
-}
-
-// Returns the positions of the moves that the calendar doesn't reach, and that a replay with this
-// cut-off would leave out unreported. They're in the order that a whole replay would refuse them.
-pub fn unreached_after(league: League, moves: [Move], through: Date?) -> List<Size> {
-  // It has each such move once, and no other.
-  claim every position in result { position < moves.size }
-  claim every position, move in moves {
-    result.has(position) == (move.date > (through else move.date) and not league.covers(move.date))
-  }
-
-  claim every later in 0..result.size {
-    every earlier in 0..later { comes_before(moves, result[earlier], result[later]) }
-  }
-
-  last = through else return []
-  var positions = List<Size>()
-  for position, move in moves {
-    invariant every found in positions { found < position }
-    invariant every later in 0..positions.size {
-      every earlier in 0..later { positions[earlier] < positions[later] }
-    }
-
-    if move.date > last and not league.covers(move.date) { positions.push(position) }
-  }
-
-  positions.sort_by_int(position => moves[position].date.day_number())
-  positions
-}
-
-spec fn comes_before(moves: [Move], one: Int, other: Int) -> Bool {
-  moves[one].date < moves[other].date or (moves[one].date == moves[other].date and one < other)
-}

@@ -1,9 +1,10 @@
 // Carries a record forward, into the balances that a later one can start from.
 import time { Date }
 import ./balances { Balance, BalanceFault, date_fault }
-import ./book { Book, replay_from }
+import ./book { Book }
 import ./carry_rules { is_balance_of }
 import ./moves { Move, Name, Refusal }
+import ./replay { replay_from }
 
 // Both lists are in order of name.
 pub data Carried {

@@ -5,12 +5,13 @@ import json
 import printf
 import time { Date }
 import ./balances_csv { BalanceSheet, read_balances, write_balances }
-import ./book { Book, replay_from, unreached_after }
+import ./book { Book }
 import ./carry { carry_forward }
 import ./league { League }
 import ./moves { Move, Name, Refusal }
 import ./moves_csv { Sheet, read_moves }
 import ./render { player_text, roster_text }
+import ./replay { replay_from, unreached_after }
 import ./report { Report, report }
 
 const program = "service-time"

@@ -3,7 +3,7 @@
 import random { Rng }
 import time { Date }
 import ./balances { Balance }
-import ./book { Book, replay, replay_from }
+import ./book { Book }
 import ./carry { carry_forward }
 import ./counts { Tally }
 import ./fixtures { unplayed_years }
@@ -11,6 +11,7 @@ import ./league { League, Season, Service, Thresholds }
 import ./milestones { Dates, Milestone }
 import ./moves { Kind, Move, Name, Refusal }
 import ./player { Level }
+import ./replay { replay, replay_from }
 import ./report { BalanceLine, Report, SeasonLine, Verdict, report }
 import ./rights { Right }
 

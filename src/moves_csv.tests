@@ -1,8 +1,8 @@
 import tasks
-import ./book { replay }
 import ./fixtures { move }
 import ./league { League }
 import ./main { demo_league, demo_moves }
+import ./replay { replay }
 
 test "a row may be longer than the CSV library's usual limit" {
   note = "x".repeat(2 << 20)
