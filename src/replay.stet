@@ -73,10 +73,7 @@ fn replay_order(moves: [Move], through: Date?) -> List<Size> {
     every earlier in 0..later { comes_before(moves, result[earlier], result[later]) }
   }
 
-  var positions: List<Size> = List.filled_by(moves.size, position => position)
-  if through is some(last) { positions.retain(position => moves[position].date <= last) }
-  positions.sort_by_int(position => moves[position].date.day_number())
-  positions
+  positions_by_date(moves, date => date <= (through else date))
 }
 
 // Returns the positions of the moves that the calendar doesn't reach, and that a replay with this
@@ -93,6 +90,17 @@ pub fn unreached_after(league: League, moves: [Move], through: Date?) -> List<Si
   }
 
   last = through else return []
+  positions_by_date(moves, date => date > last and not league.covers(date))
+}
+
+// Returns the positions of the moves whose dates are wanted, by date and then as given.
+fn positions_by_date(moves: [Move], is_wanted: fn(Date) -> Bool) -> List<Size> {
+  claim every position in result { position < moves.size }
+  claim every position, move in moves { result.has(position) == is_wanted(move.date) }
+  claim every later in 0..result.size {
+    every earlier in 0..later { comes_before(moves, result[earlier], result[later]) }
+  }
+
   var positions = List<Size>()
   for position, move in moves {
     invariant every found in positions { found < position }
@@ -100,7 +108,7 @@ pub fn unreached_after(league: League, moves: [Move], through: Date?) -> List<Si
       every earlier in 0..later { positions[earlier] < positions[later] }
     }
 
-    if move.date > last and not league.covers(move.date) { positions.push(position) }
+    if is_wanted(move.date) { positions.push(position) }
   }
 
   positions.sort_by_int(position => moves[position].date.day_number())
