@@ -1,5 +1,6 @@
 // What a league's statisticians supply: its thresholds and its calendar of seasons.
-import json { Json }
+part league_json
+
 import time { Date }
 import ./moves { Name }
 import ./scale { Scale }
@@ -11,7 +12,8 @@ pub type Day = time.DayNumber
 pub type DaysInYear = Int where 1 <= it <= 366
 pub type Days = Int where it >= 1
 
-// A league may play several seasons a year, but no more than the years 0 to 9999 have days.
+// A season can earn a year of service, and can be as short as one day. So the most years that
+// anyone could earn is the number of days in the years 0 to 9999.
 pub type ServiceYears = Int where 0 <= it <= 3_652_425
 
 pub data Service { years: ServiceYears, days: Size = 0 }
@@ -67,21 +69,9 @@ pub data League {
   clubs: Clubs? = none,                  // with no list, any name is a club
 }
   where rights.has_days_below(days_per_year), "a threshold's days must be fewer than days_per_year",
+    // `name_wrong_year` knows this rule's message by its first word.
     first_wrong_year(seasons, years_without_season) is none,
     "years_without_season must hold just the years that the seasons skip"
-
-League is Json
-
-// Returns the earliest year that `years_without_season` lacks, or has and shouldn't.
-fn first_wrong_year(seasons: Calendar, years_without_season: [Int]) -> Int? {
-  var skipped = Set<Int>()
-  for i in 1..seasons.size {
-    for year in seasons[i - 1].first.year + 1..seasons[i].first.year { skipped.add(year) }
-  }
-
-  named = Set.of(years_without_season)
-  skipped.difference(named).union(named.difference(skipped)).keys().min()
-}
 
 fn Thresholds.has_days_below(self, limit: Int) -> Bool {
   all = [
@@ -94,29 +84,6 @@ fn Thresholds.has_days_below(self, limit: Int) -> Bool {
   ]
 
   all.all(threshold => threshold is none or (threshold is some(service) and service.days < limit))
-}
-
-// A field that isn't known is an error, since a misspelled right would otherwise just vanish.
-pub fn League.from_json(text: Str) -> League fails json.Error {
-  json.decode_strict<League>(text) catch e {
-    // This is how the message of League's rule about its years begins.
-    fail if e.reason.starts_with("years_without_season") { wrong_year_error(text) } else { e }
-  }
-}
-
-data YearFields is Json { seasons: Calendar, years_without_season: List<Int> = [] }
-
-// The message of League's `where` can't name a year, so this reads its two fields again to find it.
-fn wrong_year_error(text: Str) -> json.Error {
-  YearFields { seasons, years_without_season } = json.decode<YearFields>(text)
-  year = first_wrong_year(seasons, years_without_season) else panic("it was refused for one")
-  reason: LogLine = if years_without_season.has(year) {
-    "has {year}, which the listed seasons don't skip"
-  } else {
-    "lacks {year}, in which no listed season opens"
-  }
-
-  json.Error { path: "years_without_season", reason }.with_logged_path("years_without_season")
 }
 
 pub fn League.has_club(self, name: Name) -> Bool {
