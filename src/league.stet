@@ -1,5 +1,5 @@
 // What a league's statisticians supply: its thresholds and its calendar of seasons.
-part league_json
+part estimates, league_json
 
 import time { Date }
 import ./moves { Name }
@@ -99,41 +99,6 @@ pub fn League.service_of(self, days: Size) -> Service {
   claim result.days < @days_per_year and @days_in(result) == days
 
   Service { years: days / @days_per_year, days: days % @days_per_year }
-}
-
-// The same season in another year, or none if that's outside the years 0 to 9999.
-fn Season.years_later(self, years: Int) -> Season? {
-  first = try @first.plus_months(12 * years)
-  Season { ..self, first, last: try first.plus_days(time.days_between(@first, @last)) }
-}
-
-// The seasons that open in the calendar's last twelve months, or else just its last one.
-fn League.last_year(self) -> [Season] {
-  last = @seasons.size - 1
-  year_ago = @seasons[last].last.plus_months(-12) else return @seasons[..]
-  @seasons[@seasons[..last].partition_point(season => season.first <= year_ago)..]
-}
-
-// The seasons that end in the calendar's first twelve months, or else just its first one.
-fn League.first_year(self) -> [Season] {
-  year_on = @seasons[0].first.plus_months(12) else return @seasons[..]
-  @seasons[..1 + @seasons[1..].partition_point(season => season.last < year_on)]
-}
-
-// Returns the season at this position. Past the end of the calendar it's an estimate: each season
-// of the last year opens again on the same date every year, as long and scaled alike.
-pub fn League.season_or_estimate(self, position: Size) -> Season? {
-  if position < @seasons.size { return @seasons[position] }
-
-  repeated = @last_year()
-  beyond = position - @seasons.size
-  repeated[beyond % repeated.size].years_later(1 + beyond / repeated.size)
-}
-
-// Estimates the season that came before the calendar's first.
-fn League.season_before(self) -> Season? {
-  repeated = @first_year()
-  repeated[repeated.size - 1].years_later(-1)
 }
 
 // Whether a day that's over by the start of this one came after every listed season. Nobody can
