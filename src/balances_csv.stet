@@ -73,7 +73,7 @@ fn Row.balance(self, line: Size) -> Balance {
     is_injured: @injured is :yes,
     service: Cell { text: @service, column: "service", line }.service(),
     club_service: Cell { text: @club_service, column: "club_service", line }.service(),
-    options_left: Cell { text: @options_left, column: "options_left", line }.option_years(),
+    options_left: Cell { text: @options_left, column: "options_left", line }.options_left(),
   }
 }
 
@@ -100,7 +100,7 @@ fn countable_service(years: Str, days: Str) -> Service? {
   }
 }
 
-fn Cell.option_years(self) -> Size {
+fn Cell.options_left(self) -> Size {
   if @text.parse_digits(10) is some(number) and Size.of(number) is some(count) { return count }
   fail @error("must be a whole number from 0 to the league's option_years")
 }

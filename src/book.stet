@@ -4,7 +4,7 @@ import ./balances { BadBalance, Balance }
 import ./league { League }
 import ./move_rules { has_made, is_allowed, is_newcomer, stands_at }
 import ./moves { Move, Name, Refusal }
-import ./passing_days { has_counted_days, has_same_start, has_same_file, stand_alike }
+import ./passing_days { has_counted_days, has_same_start, differ_only_by_days, stand_alike }
 import ./player { Player }
 
 pub type Book {
@@ -76,7 +76,7 @@ pub fn Book.player_on(self, name: Str, date: Date) -> Player fails Refusal {
   claim if succeeds { result.today == date.day_number() }
   claim if succeeds and @players.get(name) is some(was) {
     has_counted_days(was, result)
-      and has_same_file(was, result)
+      and differ_only_by_days(was, result)
       and result.counts.service() >= was.counts.service()
   }
 

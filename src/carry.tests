@@ -35,7 +35,7 @@ test "no move is taken in before the first date of all" {
   expect carried_to("0000-01-01", Book.new(League { ..majors(), seasons }), moves) == Carried {}
 }
 
-test "each kind of paper is dropped with a warning up to its last good day" {
+test "each kind of paperwork is dropped with a warning up to its last good day" {
   kind = each(Kind.clear_waivers, Kind.consent_demotion, Kind.consent_trade)
   moves = [move("2020-12-01", "Al", kind, if kind.names_club { "Bats" } else { none })]
   last = if kind is :clear_waivers { 7 } else { 5 }
@@ -43,13 +43,13 @@ test "each kind of paper is dropped with a warning up to its last good day" {
   expect carried_to("2020-12-0{last + 1}", book_with_al(), moves).dropped_paperwork == []
 }
 
-test "he's named once for all of his papers, and not for any that's spent" {
-  papers: List<Move> = [
+test "he's named once for all of his paperwork, and not for any that's spent" {
+  paperwork: List<Move> = [
     move("2020-12-01", "Al", :clear_waivers),
     move("2020-12-01", "Al", :consent_demotion),
   ]
-  expect carried_to("2020-12-02", book_with_al(), papers).dropped_paperwork == ["Al"]
-  spent = papers + [move("2020-12-01", "Al", :outright)]
+  expect carried_to("2020-12-02", book_with_al(), paperwork).dropped_paperwork == ["Al"]
+  spent = paperwork + [move("2020-12-01", "Al", :outright)]
   expect carried_to("2020-12-02", book_with_al(), spent).dropped_paperwork == []
 }
 

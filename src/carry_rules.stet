@@ -4,11 +4,11 @@ import ./balances { Balance }
 import ./league { Day }
 import ./move_rules { has_made, holds, is_recent, stands_at }
 import ./moves { Kind, Name }
-import ./passing_days { has_counted_days, has_opened, has_same_file, season_of }
+import ./passing_days { has_counted_days, has_opened, differ_only_by_days, season_of }
 import ./player { Player }
 import ./rights { Right }
 
-// Whether they differ only in how their finished seasons are filed, and in papers that have lapsed.
+// Whether they differ only in how their finished seasons are stored, and in lapsed paperwork.
 pub spec fn are_alike(one: Player, other: Player) -> Bool {
   identical(one.league, other.league)
     and one.today == other.today
@@ -19,16 +19,20 @@ pub spec fn are_alike(one: Player, other: Player) -> Bool {
     and one.counts.current == other.counts.current
     and one.counts.finished_service == other.counts.finished_service
     and one.counts.options_used() == other.counts.options_used()
-    and have_like_papers(one, other)
+    and have_like_paperwork(one, other)
 }
 
-spec fn have_like_papers(one: Player, other: Player) -> Bool {
+spec fn have_like_paperwork(one: Player, other: Player) -> Bool {
   today = one.today
   lasts = one.league.consent_days
-  is_like_paper(one.cleared_waivers_on, other.cleared_waivers_on, today, one.league.waiver_days)
-    and is_like_paper(one.consented_to_demotion_on, other.consented_to_demotion_on, today, lasts)
+  are_same_or_lapsed(
+    one.cleared_waivers_on, other.cleared_waivers_on, today, one.league.waiver_days,
+  )
+    and are_same_or_lapsed(
+      one.consented_to_demotion_on, other.consented_to_demotion_on, today, lasts,
+    )
     and every club: Name {
-      is_like_paper(
+      are_same_or_lapsed(
         one.consented_to_trade_on.get(club),
         other.consented_to_trade_on.get(club),
         today,
@@ -37,7 +41,7 @@ spec fn have_like_papers(one: Player, other: Player) -> Bool {
     }
 }
 
-spec fn is_like_paper(one: Day?, other: Day?, today: Int, lasts: Int) -> Bool {
+spec fn are_same_or_lapsed(one: Day?, other: Day?, today: Int, lasts: Int) -> Bool {
   one == other or not (is_recent(one, today, lasts) or is_recent(other, today, lasts))
 }
 
@@ -94,8 +98,8 @@ pub proof fn days_keep_them_alike(
   other_later: Player,
 ) {
   require are_alike(one, other), one_later.today == other_later.today
-  require has_counted_days(one, one_later), has_same_file(one, one_later)
-  require has_counted_days(other, other_later), has_same_file(other, other_later)
+  require has_counted_days(one, one_later), differ_only_by_days(one, one_later)
+  require has_counted_days(other, other_later), differ_only_by_days(other, other_later)
 
   claim are_alike(one_later, other_later)
 
@@ -111,7 +115,7 @@ pub proof fn days_keep_them_alike(
 }
 
 proof fn days_only_add_seasons(player: Player, later: Player) {
-  require has_counted_days(player, later), has_same_file(player, later)
+  require has_counted_days(player, later), differ_only_by_days(player, later)
 
   claim player.counts.finished.size <= later.counts.finished.size
   claim later.counts.finished

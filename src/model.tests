@@ -165,7 +165,7 @@ fn Rules.busy_days(self) -> List<Int> {
   days
 }
 
-type Paper = waivers | consent | trade_to(Text)
+type Paperwork = waivers | consent | trade_to(Text)
 
 type Model {
   rules: Rules,
@@ -176,9 +176,9 @@ type Model {
   club: Text = "",
   service_elsewhere: Int = 0,
   is_hurt: Bool = false,
-  papers: List<(Paper, Int)> = [],   // each with the first day that it's no longer good
-  reached: Map<Right, Int> = Map(),  // the day that he was seen to earn each right
-  began: Map<Right, Int> = Map(),    // the first day that he was seen to hold it
+  paperwork: List<(Paperwork, Int)> = [],  // each with the first day that it's no longer good
+  reached: Map<Right, Int> = Map(),        // the day that he was seen to earn each right
+  began: Map<Right, Int> = Map(),          // the first day that he was seen to hold it
 }
 
 fn Model.new(rules: Rules) -> Model { Model { rules, today: rules.busy_days()[0] } }
@@ -263,8 +263,8 @@ fn Model.has(self, right: Right) -> Bool {
   @earns(right, @service() - this_season)
 }
 
-fn Model.shows(self, paper: Paper) -> Bool {
-  @papers.any(((each, end)) => each == paper and @today < end)
+fn Model.shows(self, item: Paperwork) -> Bool {
+  @paperwork.any(((each, end)) => each == item and @today < end)
 }
 
 fn Model.objection(self, kind: Kind, club: Str) -> Refusal? {
@@ -311,19 +311,19 @@ fn Model.make(edit self, kind: Kind, club: Str) {
   if kind is :sign_major | :sign_minor | :trade {
     if club != @club { @service_elsewhere = @service() }
     @club = club
-    @papers.clear()
+    @paperwork.clear()
     if not @has(:refuse_trade) { _ = @reached.swap_remove(:refuse_trade) }
   }
 
-  if kind is :demote | :outright { @papers.retain(((paper, _)) => paper is :trade_to(_)) }
+  if kind is :demote | :outright { @paperwork.retain(((item, _)) => item is :trade_to(_)) }
 
   match kind {
     :sign_major | :promote => @level = :top
     :sign_minor | :outright => @level = :minors
     :demote => @level = if @is_free_to_send_down() { :optioned } else { :minors }
-    :clear_waivers => @papers.push((:waivers, @today + @rules.waiver_days))
-    :consent_demotion => @papers.push((:consent, @today + @rules.consent_days))
-    :consent_trade => @papers.push((:trade_to(club), @today + @rules.consent_days))
+    :clear_waivers => @paperwork.push((:waivers, @today + @rules.waiver_days))
+    :consent_demotion => @paperwork.push((:consent, @today + @rules.consent_days))
+    :consent_trade => @paperwork.push((:trade_to(club), @today + @rules.consent_days))
     :injure | :activate => @is_hurt = kind is :injure
     :release | :elect_free_agency => {
       @level = :unsigned
@@ -404,8 +404,8 @@ fn Model.row(self, player: Str) -> Balance {
   }
 }
 
-fn Model.has_paper_to_lose(self) -> Bool {
-  @level is not :unsigned and @papers.any(((paper, _)) => @shows(paper))
+fn Model.has_paperwork_to_lose(self) -> Bool {
+  @level is not :unsigned and @paperwork.any(((item, _)) => @shows(item))
 }
 
 // Returns the reason that the move is refused, or makes it.
@@ -563,7 +563,7 @@ test "carried balances, and whose paperwork is dropped, agree with the model" (s
   known = names.filter(name => models[name].club != "")
   carried = carry_forward(Book.new(rules.league()), moves, date, (_, _) => {})
   expect carried.balances == known.map(name => models[name].row(name))
-  expect carried.dropped_paperwork == known.filter(name => models[name].has_paper_to_lose())
+  expect carried.dropped_paperwork == known.filter(name => models[name].has_paperwork_to_lose())
 }
 
 // Leaves out of a report what carrying it forward to `date` may change.

@@ -1,4 +1,4 @@
-// When each move is allowed, and what it does to a player's file. It's written from the league's
+// When each move is allowed, and what it does to a player. It's written from the league's
 // own numbers, shares nothing with `Player.refusal` or `Player.make`, and is only for claims.
 import ./balances { Balance }
 import ./counts { Prior, Tally }
@@ -116,8 +116,8 @@ pub spec fn has_made(before: Player, kind: Kind, club: Name?, after: Player) -> 
     and after.counts == before.counts
     and after.level == level_after(before, kind)
     and after.is_injured == is_injured_after(before, kind)
-    and has_right_club(before, kind, club, after)
-    and has_right_paperwork(before, kind, club, after)
+    and has_expected_club(before, kind, club, after)
+    and has_expected_paperwork(before, kind, club, after)
 }
 
 spec fn level_after(player: Player, kind: Kind) -> Level {
@@ -140,7 +140,7 @@ spec fn is_injured_after(player: Player, kind: Kind) -> Bool {
 }
 
 // His time with a club starts again when he joins a different one, and at no other time.
-spec fn has_right_club(before: Player, kind: Kind, club: Name?, after: Player) -> Bool {
+spec fn has_expected_club(before: Player, kind: Kind, club: Name?, after: Player) -> Bool {
   if kind is :sign_major | :sign_minor | :trade and club != before.club {
     after.club == club and after.service_at_joining == before.counts.service()
   } else {
@@ -148,8 +148,8 @@ spec fn has_right_club(before: Player, kind: Kind, club: Name?, after: Player) -
   }
 }
 
-// Each paper gets on file by its own move alone, and is dated that day. It stays until it's spent.
-spec fn has_right_paperwork(before: Player, kind: Kind, club: Name?, after: Player) -> Bool {
+// Paperwork gets on file by its own move alone, and is dated that day. It stays until it's spent.
+spec fn has_expected_paperwork(before: Player, kind: Kind, club: Name?, after: Player) -> Bool {
   if kind is :sign_major | :sign_minor | :trade | :release | :elect_free_agency {
     return has_no_paperwork(after)
   }

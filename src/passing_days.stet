@@ -71,7 +71,7 @@ pub spec fn has_same_start(one: Player, other: Player) -> Bool {
 }
 
 // Whether they differ in nothing but what the passing of days changes.
-pub spec fn has_same_file(player: Player, later: Player) -> Bool {
+pub spec fn differ_only_by_days(player: Player, later: Player) -> Bool {
   has_same_start(player, later)
     and later.club == player.club
     and later.service_at_joining == player.service_at_joining

@@ -8,7 +8,7 @@ import ./counts { Counts, Prior, Tally }
 import ./league { Day, League, Season }
 import ./move_rules { has_made, holds, is_allowed, is_newcomer, is_recent, is_unlisted, meets }
 import ./moves { Kind, Name, Refusal }
-import ./passing_days { has_counted_days, has_opened, has_same_start, has_same_file }
+import ./passing_days { has_counted_days, has_opened, has_same_start, differ_only_by_days }
 import ./rights { Right }
 import ./service_rules { earned_in_all, earned_so_far }
 
@@ -66,7 +66,7 @@ pub type Player {
   }
   claim every method { is_fair_demotion(old self, @level) }
   claim every method { is_fair_transfer(old self, @club) }
-  // No paper is dated in the future, outlasts his contract, or is left over from a demotion.
+  // No paperwork is dated in the future, outlasts his contract, or is left over from a demotion.
   claim (@cleared_waivers_on else @today) <= @today
   claim (@consented_to_demotion_on else @today) <= @today
   claim every _, day in @consented_to_trade_on { day <= @today }
@@ -181,7 +181,7 @@ pub fn Player.advance_to(edit self, date: Date) fails Refusal {
   claim fails == (not (old @league).covers(date) or date.day_number() < old @today)
 
   // Each day of a season counts by his level, and no other day counts.
-  claim has_counted_days(old self, self) and has_same_file(old self, self)
+  claim has_counted_days(old self, self) and differ_only_by_days(old self, self)
 
   day = date.day_number()
   if not @league.covers(date) { fail Refusal.outside_calendar }
@@ -190,7 +190,7 @@ pub fn Player.advance_to(edit self, date: Date) fails Refusal {
   while @today < day {
     invariant @level == old @level or @level is :recalled | :top
     invariant @club == old @club
-    invariant has_counted_days(old self, self) and has_same_file(old self, self)
+    invariant has_counted_days(old self, self) and differ_only_by_days(old self, self)
 
     spec before = self
     @advance_within_season(day)
@@ -204,7 +204,7 @@ fn Player.advance_within_season(edit self, day: Day) {
 
   claim old @today < @today <= day
   claim @level == old @level or @level is :recalled | :top
-  claim has_counted_days(old self, self) and has_same_file(old self, self)
+  claim has_counted_days(old self, self) and differ_only_by_days(old self, self)
 
   proof passing_days.seasons_are_in_order(@league.seasons)
   season = @league.seasons.get(@season_position()) else {
@@ -270,13 +270,13 @@ fn Player.demotion_refusal(self, is_outright: Bool) -> Refusal? {
   if @is_injured and @level is not :recalled { return :injured }
 
   may_refuse = @has_right(:refuse_demotion) or (is_outright and @has_right(:refuse_outright))
-  missing_permission(
+  missing_paperwork(
     lacks_waivers: is_outright and not @has_cleared_waivers(),
     lacks_consent: may_refuse and not @has_consented_to_demotion(),
   )
 }
 
-table missing_permission(lacks_waivers: Bool, lacks_consent: Bool) -> Refusal? {
+table missing_paperwork(lacks_waivers: Bool, lacks_consent: Bool) -> Refusal? {
   true  | true  => :needs_waivers_and_consent
   true  | false => :needs_waivers
   false | true  => :needs_consent
@@ -360,7 +360,7 @@ pub fn Player.make(edit self, kind: Kind, club: Name? = none) fails Refusal {
     :promote => @level = :top
     :demote | :outright => {
       @level = if kind is :demote and @counts.has_option() { :optioned } else { :minors }
-      @void_permissions()
+      @spend_demotion_paperwork()
     }
     :clear_waivers => @cleared_waivers_on = @today
     :consent_demotion => @consented_to_demotion_on = @today
@@ -371,8 +371,7 @@ pub fn Player.make(edit self, kind: Kind, club: Name? = none) fails Refusal {
     :injure => @is_injured = true
     :activate => @is_injured = false
     :release | :elect_free_agency => {
-      @consented_to_trade_on.clear()
-      @void_permissions()
+      @void_paperwork()
       @level = :unsigned
       @is_injured = false
     }
@@ -385,12 +384,17 @@ fn Player.join(edit self, club: Name?) {
 
   if club != @club { @service_at_joining = @counts.service() }
   @club = club
-  @consented_to_trade_on.clear()
-  @void_permissions()
+  @void_paperwork()
 }
 
-// Waivers and consent are good for one demotion, by the club that obtained them.
-fn Player.void_permissions(edit self) {
+// Paperwork is good only for the club that obtained it.
+fn Player.void_paperwork(edit self) {
+  @consented_to_trade_on.clear()
+  @spend_demotion_paperwork()
+}
+
+// Waivers and consent to a demotion are good for only one. Consent to a trade outlasts it.
+fn Player.spend_demotion_paperwork(edit self) {
   @cleared_waivers_on = none
   @consented_to_demotion_on = none
 }
