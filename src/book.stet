@@ -4,7 +4,7 @@ import ./balances { BadBalance, Balance }
 import ./league { League }
 import ./move_rules { has_made, is_allowed, is_newcomer, stands_at }
 import ./moves { Move, Name, Refusal }
-import ./passing_days { has_counted_days, has_same_start, differ_only_by_days, stand_alike }
+import ./passing_days { differ_only_by_days, has_counted_days, has_same_start, stand_alike }
 import ./player { Player }
 
 pub type Book {

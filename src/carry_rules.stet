@@ -4,7 +4,7 @@ import ./balances { Balance }
 import ./league { Day }
 import ./move_rules { has_made, holds, is_recent, stands_at }
 import ./moves { Kind, Name }
-import ./passing_days { has_counted_days, has_opened, differ_only_by_days, season_of }
+import ./passing_days { differ_only_by_days, has_counted_days, has_opened, season_of }
 import ./player { Player }
 import ./rights { Right }
 

@@ -8,7 +8,7 @@ import ./counts { Counts, Prior, Tally }
 import ./league { Day, League, Season }
 import ./move_rules { has_made, holds, is_allowed, is_newcomer, is_recent, is_unlisted, meets }
 import ./moves { Kind, Name, Refusal }
-import ./passing_days { has_counted_days, has_opened, has_same_start, differ_only_by_days }
+import ./passing_days { differ_only_by_days, has_counted_days, has_opened, has_same_start }
 import ./rights { Right }
 import ./service_rules { earned_in_all, earned_so_far }
 
