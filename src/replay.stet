@@ -102,6 +102,7 @@ fn positions_by_date(moves: [Move], is_wanted: fn(Date) -> Bool) -> List<Size> {
   }
 
   var positions = List<Size>()
+  positions.reserve(moves.size)  // A replay usually wants them all.
   for position, move in moves {
     invariant every found in positions { found < position }
     invariant every later in 0..positions.size {
