@@ -1,27 +1,65 @@
 # Player service and options
 
-A library that replays baseball roster moves into service time and minor league option years, and a
-small command that drives it. For any player and day, it reports his rights, the moves that his club
-may make, and when he'll gain the rights that he lacks. It doesn't track contracts, roster sizes or
-minimum stays.
+This program is for a baseball league's statisticians. It replays roster moves, such as signings,
+demotions and trades, and keeps two counts for each player. His *service time* is his days at the top
+level, which earn him rights such as free agency. His *option years* are the few seasons in which his
+club may freely send him down to the minors.
 
-## Try it
+For any player and day, it reports his rights, the moves that his club may make, and when he'll gain the
+rights that he lacks. It doesn't track contracts, roster sizes or minimum stays. You can run it as a
+command, or use it as [a library](#the-library). Its main rules are proved, and
+[the last section](#whats-proved-and-whats-tested) says which, and what is only tested.
+
+## The year's round
+The main job is to turn one winter's table of the players' counts into the next winter's. It takes three
+files, and demo/ has a sample of each:
+- [The league](#the-league) has its thresholds and its calendar of seasons.
+- [The balances](#the-balances) are last winter's table, with a row for each player.
+- [The moves](#the-moves) are all that has happened since.
+
+From the top of this folder, build the command and check the year's moves:
 
     stet build
-    tmp/main check demo/league.json demo/moves.csv
-    tmp/main player demo/league.json demo/moves.csv "Rafa Ibarra" --on 2026-07-01
-    tmp/main roster demo/league.json demo/moves.csv --on 2026-07-01
+    tmp/main check demo/league.json demo/moves-2026.csv --balances demo/balances-2026.csv
 
-The last one prints:
+It lists each move that the rules refuse. The demo has none, so it prints only this:
+
+    2 moves, 0 refused
+
+During the year, you can see where everyone stands on any day:
+
+    tmp/main roster demo/league.json demo/moves-2026.csv --balances demo/balances-2026.csv --on 2026-07-01
+
+That prints a line for each player. Service of 2.097 is 2 years and 97 days.
 
     Player       Club    Level     Service  Options left  Demotion       Free agency
     Jun Sato     Owls    optioned    1.060             2  -              about 2031-09-27
     Rafa Ibarra  Pilots  top         2.097             0  needs waivers  about 2029-09-27
-    Walt Okafor  Owls    top        11.097             3  needs consent  since 2020-09-28
+    Walt Okafor  Owls    top        11.097             3  needs consent  held
 
-Service of 2.097 is 2 years and 97 days. A report takes in the moves of its day, and counts the days
-before it. Projected dates suppose that he's at the top level from that day on, and "about" marks one
-in a season that the calendar doesn't list yet. `player` and `roster` also take `--json`.
+When the season is over, write the next winter's table:
+
+    tmp/main balances demo/league.json demo/moves-2026.csv --balances demo/balances-2026.csv \
+      --before 2027-01-01 > tmp/balances-2027.csv
+
+The new file holds these rows, and is the `--balances` for the moves from 2027-01-01 on:
+
+    date,player,club,level,injured,service,club_service,options_left
+    2027-01-01,Jun Sato,Owls,recalled,no,1.060,1.060,2
+    2027-01-01,Rafa Ibarra,Pilots,top,no,3.000,2.025,0
+    2027-01-01,Walt Okafor,Owls,top,no,12.000,12.000,3
+
+Add each coming season to the league's calendar before you go on, since the program won't count past it.
+
+## Reports and refusals
+The command `player` shows one player's seasons, rights and permitted moves in full. Any command can do
+without `--balances` if the moves hold whole careers, as demo/moves.csv does:
+
+    tmp/main player demo/league.json demo/moves.csv "Rafa Ibarra" --on 2026-07-01
+
+A report takes in the moves of its day, and counts the days before it. Projected dates suppose that he's
+at the top level from that day on, and "about" marks one in a season that the calendar doesn't list yet.
+`player` and `roster` also take `--json`.
 
 `player` labels each season line by its year. If two of them open in one year, it labels every line by
 its first day. A veteran's `trade to` lines come in order of club name.
@@ -33,65 +71,6 @@ bad input, and 3 if the output couldn't be written.
 report each move that the calendar doesn't reach, as `check` does, since its year may be mistyped. Those
 past its end come after the other refusals. The answer is still printed, and the exit code is 1. A wrong
 date within the calendar isn't caught.
-
-## The league
-[demo/league.json](demo/league.json) has the thresholds of Major League Baseball.
-
-| Field | Meaning |
-|-|-|
-| `days_per_year` | The days at the top level, or on its injured list, that make a year of service. No season earns more |
-| `option_years` | The option years in a career |
-| `option_days` | The days on option in one season that use an option year |
-| `credits_short_options` | Whether fewer days than that count as service when the season ends. False if it's left out |
-| `waiver_days`, `consent_days` | How long cleared waivers and a consent last, counting their first day |
-| `rights` | The service, as `{"years": 2, "days": 118}`, that earns `arbitration`, `free_agency`, `refuse_outright`, `refuse_demotion` and `refuse_trade`. `refuse_trade_with_club` is how much of the last must be with his present club, and more than zero of it is bad input without `refuse_trade`, which may be 0 years. Leave out any that the league lacks |
-| `seasons` | The `first` and `last` day of each season, in order. A short one may have [`counts_as`](#short-seasons) |
-| `years_without_season` | Just those calendar years, between the first season's opening and the last's, in which no listed season opens. In any order, and empty if it's left out |
-| `clubs` | At least two different names, none blank. A move that names any other club, compared exactly, is refused as `unknown_club`, and a report's lines for signings and trades are about these clubs. If it's left out, any name is a club, even a misspelled one |
-
-A league whose `years_without_season` is wrong is bad input, and the message names the earliest year
-that's missing or doesn't belong. That catches a season that was left out by mistake, but it can't
-catch the loss of one of a year's several seasons.
-
-The calendar reaches the day after its last listed day. A later report or move is refused, even in
-winter, until the next season is listed. It reaches back to the day after the season before its first
-is estimated to have ended.
-
-### Estimates
-An estimated season is a listed one in another year. It opens on the same date, and is as long.
-- **After the calendar,** the last season is repeated every year. So is each other that opens later than
-  the date one year before the last listed day.
-- **Before the calendar,** one season is repeated, a year earlier. It's the latest that ends before the
-  date one year after the first opening, or else the first.
-
-They're guesses, and have these limits. None of them gives a warning.
-- One of a year's several seasons can be dropped, at either end. Say that a year's two halves meet a day
-  later in 2026 than in 2025. If the calendar ends with the first half of 2026, no second half is
-  repeated, and rights are projected years late. If it begins with the second half of 2025, no first half
-  is estimated before it, so a move or a balance from before that half is accepted, and all of its
-  service is missed.
-- If an unlisted earlier season ended later than estimated, its last days are missed.
-- A league that moved its one season may be projected to play two a year.
-
-So begin and end the calendar with a whole year's play: all the seasons from one winter to the next.
-
-### Short seasons
-The 2020 season ran for 67 days, and the league counted it as 186:
-
-    {"first": "2020-07-23", "last": "2020-09-27", "counts_as": 186}
-
-`counts_as` is a whole number from the season's length, counting its first and last days, to 366. Any
-other number is bad input. A player's service for that season is his days at the top level, times
-`counts_as`, divided by the length, so 30 days earn 83. It grows day by day, up to a full year. The
-season's total so far is rounded to the nearest day, with a half going up. A short option's credit
-joins his top days when the season ends, before they're scaled.
-
-Rights, time with a club, projected dates and balances go by the scaled service, and a threshold is
-reached on the first day that brings him to it or past it. An estimated season is scaled like the one
-that it repeats. Option years, waivers and consent go by real days.
-
-A season line shows real top days and option days, and scaled service days. In JSON, its `season` has
-`counts_as` if the league gave one.
 
 ## The moves
 [demo/moves.csv](demo/moves.csv) has the columns `date`, `player`, `move` and `club`. Rows may be in
@@ -109,6 +88,10 @@ the one that he would join.
 | `clear_waivers`, `consent_demotion`, `consent_trade`* | Paperwork that permits a later move |
 | `release`, `elect_free_agency` | He leaves his club |
 
+A demotion spends his waivers and his consent to it, and a trade or the end of his contract voids all his
+paperwork. A release followed by `sign_minor` isn't a demotion, even with the same club on the same day,
+so it needs no waivers or consent. His time with a club starts again whenever he joins a different one.
+
 An injury stops a demotion or an outright, unless he's `recalled`: his option has ended with its season,
 and it's no later than the next opening day. Then he needs the option, waivers or consent that a healthy
 player would, and stays on the injured list.
@@ -116,22 +99,9 @@ player would, and stays on the injured list.
 Spaces of any kind around a cell are trimmed, including the no-break one. Below the header, a row whose
 cells are then all empty is skipped, however many it has. It isn't a move, but line numbers count it.
 
-## Balances
+## The balances
 Every command takes `--balances FILE`, a table of the players' official counts, so that nobody has to
-type in whole careers. A year's round starts from one winter's table and the year's moves, and ends
-with the next winter's table:
-
-    tmp/main check demo/league.json demo/moves-2026.csv --balances demo/balances-2026.csv
-    tmp/main roster demo/league.json demo/moves-2026.csv --balances demo/balances-2026.csv --on 2026-07-01
-    tmp/main balances demo/league.json demo/moves-2026.csv --balances demo/balances-2026.csv \
-      --before 2027-01-01 > tmp/balances-2027.csv
-
-That writes this, which is the `--balances` for the moves from 2027-01-01 on:
-
-    date,player,club,level,injured,service,club_service,options_left
-    2027-01-01,Jun Sato,Owls,recalled,no,1.060,1.060,2
-    2027-01-01,Rafa Ibarra,Pilots,top,no,3.000,2.025,0
-    2027-01-01,Walt Okafor,Owls,top,no,12.000,12.000,3
+type in whole careers. [demo/balances-2026.csv](demo/balances-2026.csv) is one.
 
 The file is read as the moves are. It has one row for each player, with every column filled in.
 
@@ -169,6 +139,65 @@ dated before the balances is refused as `before_balances`, and an earlier report
 signed or not, by name. The date has to be one that balances could have, and not before those given.
 Paperwork isn't carried: a warning on standard error names each player whose waivers or consent would
 still be good, and doesn't change the exit code.
+
+## The league
+[demo/league.json](demo/league.json) has the thresholds of Major League Baseball.
+
+| Field | Meaning |
+|-|-|
+| `days_per_year` | The days at the top level, or on its injured list, that make a year of service. No season earns more |
+| `option_years` | The option years in a career |
+| `option_days` | The days on option in one season that use an option year |
+| `credits_short_options` | Whether fewer days than that count as service when the season ends. False if it's left out |
+| `waiver_days`, `consent_days` | How long cleared waivers and a consent last, counting their first day |
+| `rights` | The service, as `{"years": 2, "days": 118}`, that earns `arbitration`, `free_agency`, `refuse_outright`, `refuse_demotion` and `refuse_trade`. `refuse_trade_with_club` is how much of the last must be with his present club, and more than zero of it is bad input without `refuse_trade`, which may be 0 years. Leave out any that the league lacks |
+| `seasons` | The `first` and `last` day of each season, in order. A short one may have [`counts_as`](#short-seasons) |
+| `years_without_season` | Just those calendar years, between the first season's opening and the last's, in which no listed season opens. In any order, and empty if it's left out |
+| `clubs` | At least two different names, none blank. A move that names any other club, compared exactly, is refused as `unknown_club`, and a report's lines for signings and trades are about these clubs. If it's left out, any name is a club, even a misspelled one |
+
+A league whose `years_without_season` is wrong is bad input, and the message names the earliest year
+that's missing or doesn't belong. That catches a season that was left out by mistake, but it can't
+catch the loss of one of a year's several seasons.
+
+The calendar reaches the day after its last listed day. A later report or move is refused, even in
+winter, until the next season is listed. It reaches back to the day after the season before its first
+is estimated to have ended.
+
+### Short seasons
+The 2020 season ran for 67 days, and the league counted it as 186:
+
+    {"first": "2020-07-23", "last": "2020-09-27", "counts_as": 186}
+
+`counts_as` is a whole number from the season's length, counting its first and last days, to 366. Any
+other number is bad input. A player's service for that season is his days at the top level, times
+`counts_as`, divided by the length, so 30 days earn 83. It grows day by day, up to a full year. The
+season's total so far is rounded to the nearest day, with a half going up. A short option's credit
+joins his top days when the season ends, before they're scaled.
+
+Rights, time with a club, projected dates and balances go by the scaled service, and a threshold is
+reached on the first day that brings him to it or past it. An estimated season is scaled like the one
+that it repeats. Option years, waivers and consent go by real days.
+
+A season line shows real top days and option days, and scaled service days. In JSON, its `season` has
+`counts_as` if the league gave one.
+
+### Estimates
+An estimated season is a listed one in another year. It opens on the same date, and is as long.
+- **After the calendar,** the last season is repeated every year. So is each other that opens later than
+  the date one year before the last listed day.
+- **Before the calendar,** one season is repeated, a year earlier. It's the latest that ends before the
+  date one year after the first opening, or else the first.
+
+They're guesses, and have these limits. None of them gives a warning.
+- One of a year's several seasons can be dropped, at either end. Say that a year's two halves meet a day
+  later in 2026 than in 2025. If the calendar ends with the first half of 2026, no second half is
+  repeated, and rights are projected years late. If it begins with the second half of 2025, no first half
+  is estimated before it, so a move or a balance from before that half is accepted, and all of its
+  service is missed.
+- If an unlisted earlier season ended later than estimated, its last days are missed.
+- A league that moved its one season may be projected to play two a year.
+
+So begin and end the calendar with a whole year's play: all the seasons from one winter to the next.
 
 ## The library
 The library reads no files and no clock, and [service_time.stet](service_time.stet) lists what it
