@@ -51,6 +51,18 @@ The new file holds these rows, and is the `--balances` for the moves from 2027-0
 
 Add each coming season to the league's calendar before you go on, since the program won't count past it.
 
+## Slips that give no warning
+Each of these gives a wrong count, and the program says nothing about it.
+- **A veteran with no row in the balances starts from nothing.** So does a name that only looks the same
+  as his, such as one whose accent is a separate combining character.
+- **A missing spring demotion earns a player a year.** An option ends with its season, so he counts as
+  being at the top level from opening day unless he's sent down again. One day's moves in the wrong order
+  can do the same, as when a `promote` is listed after the `demote` that followed it.
+- **Only the last `--balances` is read,** if you give more than one.
+- **Lone `"` ditto marks on two rows make one cell** of everything between them, which swallows a move.
+
+The [estimates](#estimates) of unlisted seasons have limits that give no warning either.
+
 ## Reports and refusals
 The command `player` shows one player's seasons, rights and permitted moves in full. Any command can do
 without `--balances` if the moves hold whole careers, as demo/moves.csv does:
