@@ -255,7 +255,19 @@ position of the first bad one. `replay_from` and `record` go on from the book th
 code panics.
 
 ## What's proved, and what's tested
-Proved, for any league and any moves:
+A test tries the program on some examples. A proof is checked by the compiler, and covers every league and
+every list of moves.
+
+The counting is proved. Each day of a listed season counts once, no season earns more than a year of
+service or uses more than one option year, and a trade changes neither count. It's also proved that nobody
+is sent down or traded without the waivers or consent that it takes, and that a report shows those same
+counts. The dates on which rights begin are only tested, and so are reading the files, printing the
+answers and putting the year's round together. No proof can tell whether your files are right.
+
+The rest of this section is the exact account.
+
+### Proved
+These hold for any league and any moves:
 - **Days.** Each day of a listed season counts once, by the player's level: toward service at the top
   level, hurt or not, and toward an option year on option. No other day counts, apart from the credit
   for a short option. An option ends with its season, so he's at the top level from the next opening
@@ -300,13 +312,16 @@ Proved, for any league and any moves:
 
 The rules that the proofs hold the code to are written out in
 [src/passing_days.stet](src/passing_days.stet), [src/service_rules.stet](src/service_rules.stet),
-[src/move_rules.stet](src/move_rules.stet) and [src/carry_rules.stet](src/carry_rules.stet). The proofs
-begin with a league, balances and moves that have been read, and end at the data of a report or a row.
-They're about calls that return, so they don't rule out a panic. Replays are proved with this project's
-own `on_refusal` callbacks, and not with one that you pass. That the command and service_time.stet call
-the proved code correctly is only tested.
+[src/move_rules.stet](src/move_rules.stet), [src/replay_rules.stet](src/replay_rules.stet) and
+[src/carry_rules.stet](src/carry_rules.stet).
 
-Only tested, by examples and against a day-by-day model of generated leagues with several players:
+The proofs begin with a league, balances and moves that have been read, and end at the data of a report
+or a row. They're about calls that return, so they don't rule out a panic. Replays are proved with this
+project's own `on_refusal` callbacks, and not with one that you pass. That the command and
+service_time.stet call the proved code correctly is only tested.
+
+### Only tested
+These are tested by examples, and against a day-by-day model of generated leagues with several players:
 - The dates that rights are reached and begin, past or projected, in scaled seasons too.
 - How far the calendar reaches before its first season.
 - Which reason a refusal gives.
@@ -315,7 +330,7 @@ Only tested, by examples and against a day-by-day model of generated leagues wit
 - Carrying a whole record forward: which dates and moves it takes, whom it warns of, that its rows are
   accepted as balances, and that later season lines and dates come out the same.
 
-Checked as a league or a move is read or built: that the league's numbers, thresholds, calendar,
-`counts_as`, `years_without_season` and `clubs` make sense, and that a move has a club just when it
-needs one. Balances are checked as a book starts from them. Those checks, reading the files, printing,
-warnings and the exit codes are only tested. A million moves take about 1.5 s and 200 MB.
+As a league is read or built, the program checks that its numbers, thresholds, calendar, `counts_as`,
+`years_without_season` and `clubs` make sense. It checks in the same way that a move has a club just when
+it needs one, and it checks balances as a book starts from them. Those checks, reading the files,
+printing, warnings and the exit codes are only tested. A million moves take about 1.5 s and 200 MB.
