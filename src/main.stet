@@ -46,6 +46,7 @@ type BadInput { message: Text }
 // The files that every command reads.
 data Files { league_file: cli.File, moves_file: cli.File, balances_file: cli.File? }
 
+// In Command these files are just `league` and `moves`, since --help shows those labels.
 fn Options.files(self) -> Files {
   match @command {
     :check(league_file, moves_file)
